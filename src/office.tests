@@ -13,3 +13,79 @@ test "an office answers with what a proposal lacks, and keeps what was proposed"
   expect office.answer(1, set([2, 3])) == :refuse(1, set([1]))
   expect office.answer(2, set([1, 2])) == :refuse(2, set([3]))
 }
+
+fn proposals(round: Round, numbers: [Size], recipients: [OfficeId]) -> List<Envelope> {
+  recipients.map(to => Envelope { from: 0, to, message: :propose(round, set(numbers)) })
+}
+
+// Returns office 0, which has proposed correction 7 in round 1 and accepted it itself.
+fn proposer(office_count: Size) -> Office {
+  var office = Office(0, office_count)
+  _ = office.handle(:submit(7))
+  _ = office.handle(:receive(0, :accept(1)))
+  office
+}
+
+test "a submission is proposed to every office, with all else that's held" {
+  var office = Office(0, 3)
+  _ = office.handle(:receive(2, :propose(1, set([5]))))
+  expect office.handle(:submit(7)) == Output { sends: proposals(1, [5, 7], [0, 1, 2]) }
+}
+
+test "a sheet is issued when a majority accept, and half isn't a majority" {
+  var office = proposer(4)
+  expect office.handle(:receive(1, :accept(1))) == Output {}
+
+  answers: List<Answer> = [:accepted, :accepted, :waiting, :accepted]
+  sheet = Sheet { issuer: 0, corrections: set([7]), answers, tries: 1 }
+  expect office.handle(:receive(3, :accept(1))) == Output { sheet }
+  expect office.handle(:receive(2, :accept(1))) == Output {}
+}
+
+test "a repeated answer counts once" {
+  var office = proposer(3)
+  expect office.handle(:receive(0, :accept(1))) == Output {}
+  expect office.handle(:receive(0, :refuse(1, set([8])))) == Output {}
+}
+
+test "a refusal enlarges the set, and an acceptance of the smaller set no longer counts" {
+  var office = proposer(3)
+  expect office.handle(:receive(1, :refuse(1, set([2])))).sends == proposals(2, [2, 7], [0, 1, 2])
+  expect office.handle(:receive(2, :accept(1))) == Output {}
+  expect office.handle(:receive(0, :accept(2))) == Output {}
+
+  sheet = office.handle(:receive(1, :accept(2))).sheet else panic("no sheet")
+  expect sheet.corrections == set([2, 7]) and sheet.tries == 2
+}
+
+test "a submission during an attempt waits for the next sheet" {
+  var office = proposer(3)
+  expect office.handle(:submit(8)) == Output {}
+
+  output = office.handle(:receive(1, :accept(1)))
+  expect output.sheet?.corrections == set([7])
+  expect output.sends == proposals(2, [7, 8], [0, 1, 2])
+}
+
+test "a timeout asks again of just the offices that haven't answered" {
+  var office = proposer(3)
+  expect office.handle(:timeout).sends == proposals(1, [7], [1, 2])
+}
+
+test "an office that's down ignores everything, and then resumes in a new round" {
+  var office = proposer(3)
+  _ = office.handle(:crash)
+  expect office.handle(:submit(8)) == Output {}
+  expect office.handle(:receive(1, :propose(1, set([7, 9])))) == Output {}
+  expect office.handle(:restart).sends == proposals(2, [7], [0, 1, 2])
+  expect office.handle(:receive(1, :accept(1))) == Output {}
+  expect office.handle(:receive(2, :accept(1))) == Output {}
+}
+
+test "a crash doesn't make an office forget what it accepted" {
+  var office = Office(0, 3)
+  _ = office.answer(1, set([1]))
+  _ = office.handle(:crash)
+  expect office.handle(:restart) == Output {}
+  expect office.answer(1, set([2])) == :refuse(1, set([1]))
+}
