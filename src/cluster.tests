@@ -1,0 +1,139 @@
+import random
+
+// Runs a cluster, and judges each sheet by the spec's words. It goes by the events and by the
+// messages that it has seen, and keeps its own sets.
+type Observer {
+  cluster: Cluster,
+  taken: List<Set<Int>>,  // What each office was given while it was up.
+  seen: List<Set<Int>>,   // Those, and what was in the messages that reached it.
+  // What each office's current sheet has to include: all that it held when it began, and every
+  // sheet that had been issued by then.
+  due: List<Set<Int>?>,
+  acceptors: Map<List<Size>, Set<OfficeId>> = Map(),
+  sheets: List<Set<Int>> = [],
+}
+
+fn Observer.new(office_count: OfficeCount) -> Observer {
+  Observer {
+    cluster: Cluster(office_count),
+    taken: List.filled(office_count, Set<Int>()),
+    seen: List.filled(office_count, Set<Int>()),
+    due: List.filled(office_count, none),
+  }
+}
+
+fn members(corrections: Corrections) -> Set<Int> { Set.of(corrections.list().map(c => Int(c))) }
+
+fn Observer.apply(edit self, event: Event) {
+  var proposed: List<Size>? = none
+  match event {
+    :submit(at, correction) => if @cluster.offices[at].is_up {
+      @taken[at].add(correction)
+      @seen[at].add(correction)
+    }
+    :deliver(id) => {
+      envelope = @cluster.in_flight.get(id) else panic("not in flight")
+      if envelope.message is :propose(_, proposal) { proposed = proposal.list() }
+      if @cluster.offices[envelope.to].is_up
+          and envelope.message is :propose(_, corrections) | :refuse(_, corrections) {
+        @seen[envelope.to].add_all(members(corrections))
+      }
+    }
+    :crash(at) => @due[at] = none
+    :discard(_) | :timeout(_) | :restart(_) => {}
+  }
+
+  first_sent = @cluster.next_message
+  @cluster.apply(event)
+  for index in @sheets.size..@cluster.sheets.size { @judge(@cluster.sheets[index]) }
+
+  for id in first_sent..@cluster.next_message {
+    envelope = @cluster.in_flight.get(id) else panic("not in flight")
+    if envelope.message is :accept(_) {
+      accepted = proposed else panic("accepted what nobody proposed")
+      @acceptors.get_or_insert(accepted, Set()).add(envelope.from)
+    }
+
+    if envelope.message is :propose(_, _) and @due[envelope.from] is none {
+      var due = copy @seen[envelope.from]
+      for sheet in @sheets { due.add_all(sheet) }
+      @due[envelope.from] = due
+    }
+  }
+}
+
+fn Observer.judge(edit self, sheet: Sheet) {
+  corrections = members(sheet.corrections)
+  expect @sheets.all(other => other.has_all(corrections) or corrections.has_all(other))
+  expect @due[sheet.issuer] is some(due) and corrections.has_all(due)
+  expect corrections.all(c => @taken.any(taken => taken.has(c)))
+  expect @acceptors.get(sheet.corrections.list()) is some(acceptors)
+    and 2 * acceptors.size > @taken.size
+  @due[sheet.issuer] = none
+  @sheets.push(corrections)
+}
+
+// Leaves only a bare majority up, on a network that works, and expects all that they took to be
+// issued.
+fn Observer.settle(edit self) {
+  majority = @taken.size / 2 + 1
+  for at in 0..@taken.size {
+    @apply(if at < majority { :restart(at) } else { :crash(at) })
+    @apply(:timeout(at))
+  }
+
+  while @cluster.in_flight.keys().min() is some(id) {
+    @apply(:deliver(id))
+    @apply(:discard(id))
+  }
+
+  for taken in @taken[..majority] {
+    expect taken.is_empty() or @sheets.any(sheet => sheet.has_all(taken))
+  }
+}
+
+type Few = Size where 1 <= it <= 5
+
+test "every rule holds, in whatever order things happen" (office_count: Few, seed: u32) {
+  var observer = Observer(office_count), rng = random.new(seed)
+  for _ in 0..400 {
+    at = rng.below(office_count)
+    roll = rng.below(100)
+    if roll < 84 and rng.choice(observer.cluster.in_flight.keys()) is some(id) {
+      if roll < 78 { observer.apply(:deliver(id)) }
+      if roll > 10 { observer.apply(:discard(id)) }
+    } else {
+      observer.apply(match rng.below(8) {
+        0 => :crash(at)
+        1..=3 => :restart(at)
+        4 => :timeout(at)
+        else => :submit(at, rng.below(70))
+      })
+    }
+  }
+
+  observer.settle()
+}
+
+// Delivers the oldest message between two offices.
+fn Observer.pass(edit self, from: OfficeId, to: OfficeId) {
+  ids = @cluster.in_flight.filter((_, sent) => sent.from == from and sent.to == to).keys()
+  id = ids.min() else panic("no such message")
+  @apply(:deliver(id))
+  @apply(:discard(id))
+}
+
+test "a slow answer makes the smaller sheet come out later, and they still nest" {
+  var observer = Observer(3)
+  observer.apply(:submit(0, 10))
+  observer.apply(:submit(2, 20))
+  for (from, to) in [(0, 0), (0, 0), (0, 1)] { observer.pass(from, to) }  // 1's answer is slow.
+
+  // Office 2 is refused by office 1, and then accepted.
+  for _ in 0..2 {
+    for (from, to) in [(2, 2), (2, 2), (2, 1), (1, 2)] { observer.pass(from, to) }
+  }
+
+  observer.pass(1, 0)
+  expect observer.cluster.sheets.map(sheet => sheet.corrections.list()) == [[10, 20], [10]]
+}
