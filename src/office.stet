@@ -50,9 +50,25 @@ pub type Office {
   pub readonly owed: Corrections = BitSet.new(),
   pub readonly round: Round = 0,
   pub readonly attempt: Attempt? = none,
+  // Every set that this office has ever accepted.
+  pub readonly accepted: ProofOnly<List<Corrections>> = proof_only([]),
 }
   claim @id < @office_count
-  claim if @attempt is some(attempt) { attempt.answers.size == @office_count }
+  claim if @attempt is some(attempt) {
+    attempt.answers.size == @office_count and contains(@held, attempt.proposal)
+  }
+  claim every set in @accepted { contains(@held, set) }
+  claim every a in @accepted {
+    every b in @accepted { nest(a, b) }
+  }
+
+pub spec fn contains(whole: Corrections, part: Corrections) -> Bool {
+  every c: Int {
+    if part.has(c) { whole.has(c) }
+  }
+}
+
+pub spec fn nest(a: Corrections, b: Corrections) -> Bool { contains(a, b) or contains(b, a) }
 
 pub fn Office.new(id: OfficeId, office_count: Size) -> Office {
   require id < office_count
@@ -60,7 +76,96 @@ pub fn Office.new(id: OfficeId, office_count: Size) -> Office {
   Office { id, office_count }
 }
 
+pub spec fn Message.carries(self, c: Int) -> Bool {
+  self is :propose(_, set) | :refuse(_, set) and set.has(c)
+}
+
+pub spec fn Input.carries(self, c: Int) -> Bool {
+  (self is :submit(submitted) and submitted == c)
+    or (self is :receive(_, message) and message.carries(c))
+}
+
+pub spec fn Office.knows(self, c: Int) -> Bool { @held.has(c) or @owed.has(c) }
+
+// An office forgets nothing, and never uses one round for two proposals.
+pub spec fn Office.follows(self, earlier: Office) -> Bool {
+  @id == earlier.id
+    and @office_count == earlier.office_count
+    and @round >= earlier.round
+    and contains(@held, earlier.held)
+    and (every set in earlier.accepted { @accepted.has(set) })
+    and if @round == earlier.round and @attempt is some(now) {
+      earlier.attempt is some(before) and now.proposal == before.proposal
+    }
+}
+
+// Whether `voter` has said that it accepts this office's current proposal, in `input` or earlier.
+pub spec fn Office.has_vote(self, voter: Int, input: Input) -> Bool {
+  @attempt is some(attempt)
+    and (attempt.answers.get(voter) == :accepted
+      or (input is :receive(from, :accept(round)) and from == voter and round == @round))
+}
+
+// Whether this office may send `envelope`, having just handled `input`.
+pub spec fn Office.may_send(self, envelope: Envelope, input: Input) -> Bool {
+  envelope.from == @id and match envelope.message {
+    :propose(round, proposal) => envelope.to < @office_count
+      and round == @round
+      and @attempt is some(attempt)
+      and attempt.proposal == proposal
+    :accept(round) => input is :receive(from, :propose(asked, proposal))
+      and envelope.to == from
+      and round == asked
+      and @accepted.has(proposal)
+    :refuse(_, lacking) =>
+      input is :receive(from, _) and envelope.to == from and contains(@held, lacking)
+  }
+}
+
 pub fn Office.handle(edit self, input: Input) -> Output {
+  claim @follows(old self)
+  claim every envelope in result.sends { @may_send(envelope, input) }
+
+  // An office invents no correction, and owes each one that it takes until it has issued it.
+  claim every c: Int {
+    if @knows(c) { (old self).knows(c) or input.carries(c) }
+  }
+
+  claim if input is :submit(c) and old @is_up { @owed.has(c) }
+  claim every c: Int {
+    if (old @owed).has(c) {
+      @owed.has(c) or (result.sheet is some(sheet) and sheet.corrections.has(c))
+    }
+  }
+
+  // An attempt begins with all that the office holds or owes, and its proposal only grows.
+  claim if @attempt is some(now) {
+    if old @attempt is some(before) and result.sheet is none {
+      contains(now.proposal, before.proposal)
+    } else {
+      contains(now.proposal, @held) and contains(now.proposal, @owed)
+    }
+  }
+
+  // Only a vote for the current proposal is counted.
+  claim if @attempt is some(now) {
+    every voter, answer in now.answers {
+      if answer is :accepted { @round == old @round and (old self).has_vote(voter, input) }
+    }
+  }
+
+  // A sheet is that proposal, and has the votes of more than half of all the offices.
+  claim if result.sheet is some(sheet) {
+    old @attempt is some(attempt)
+      and sheet.corrections == attempt.proposal
+      and sheet.issuer == @id
+      and sheet.answers.size == @office_count
+      and 2 * sheet.answers.count(answer => answer is :accepted) > @office_count
+      and every voter, answer in sheet.answers {
+        if answer is :accepted { (old self).has_vote(voter, input) }
+      }
+  }
+
   if not @is_up and input is not :restart { return Output {} }
 
   match input {
@@ -106,7 +211,10 @@ fn Office.answer(edit self, round: Round, proposal: Corrections) -> Message {
   claim every c: Correction { @held.has(c) == ((old @held).has(c) or proposal.has(c)) }
 
   @held.add_all(proposal)
-  if proposal.has_all(@held) { return :accept(round) }
+  if proposal.has_all(@held) {
+    @accepted = proof_only(@accepted + [proposal])
+    return :accept(round)
+  }
 
   var lacking = copy @held
   lacking.remove_all(proposal)
