@@ -1,7 +1,9 @@
 // All the offices, the messages between them, and the sheets that they've issued. The caller
 // chooses what happens next, so a message can be late, lost, repeated or overtaken.
 import bitset { BitSet }
-import ./office { Correction, Corrections, Envelope, Input, Office, OfficeId, Sheet }
+import ./office {
+  Answer, Correction, Corrections, Envelope, Input, Office, OfficeId, Sheet, contains, nest,
+}
 
 pub type OfficeCount = Size where it >= 1, "there has to be at least one office"
 
@@ -25,13 +27,103 @@ pub type Cluster {
   // In the order they were issued.
   pub readonly sheets: List<Sheet> = [],
 }
+  // Of any two issued sheets, one contains every correction on the other.
+  claim every a in @sheets {
+    every b in @sheets { nest(a.corrections, b.corrections) }
+  }
+  // A sheet contains nothing that nobody submitted.
+  claim every sheet in @sheets { contains(@submitted, sheet.corrections) }
+  // A majority have accepted each sheet's exact set.
+  claim every sheet in @sheets { has_majority(@offices, sheet) }
+  // The rest is what keeps those true.
+  claim every id, member in @offices {
+    member.id == id
+      and member.office_count == @offices.size
+      and has_true_votes(@offices, member)
+      and contains(@submitted, member.held)
+      and contains(@submitted, member.owed)
+  }
+  claim every _, envelope in @in_flight {
+    is_true(@offices, envelope) and is_known(@submitted, envelope)
+  }
+
+spec fn has_majority(offices: [Office], sheet: Sheet) -> Bool {
+  2 * sheet.answers.count(answer => answer is :accepted) > offices.size
+    and have_accepted(offices, sheet.answers, sheet.corrections)
+}
+
+// Each office that's marked as having accepted `set` really has.
+spec fn have_accepted(offices: [Office], answers: [Answer], set: Corrections) -> Bool {
+  answers.size == offices.size and every voter, answer in answers {
+    if answer is :accepted { offices[voter].accepted.has(set) }
+  }
+}
+
+spec fn has_true_votes(offices: [Office], proposer: Office) -> Bool {
+  if proposer.attempt is some(attempt) { have_accepted(offices, attempt.answers, attempt.proposal) }
+}
+
+// A message about a proposer's current round is about its current proposal, however old it is.
+spec fn is_true(offices: [Office], envelope: Envelope) -> Bool {
+  if envelope.from >= offices.size or envelope.to >= offices.size { return false }
+  sender = offices[envelope.from]
+  recipient = offices[envelope.to]
+  match envelope.message {
+    :propose(round, proposal) => round <= sender.round
+      and if round == sender.round and sender.attempt is some(attempt) {
+        attempt.proposal == proposal
+      }
+    :accept(round) => round <= recipient.round
+      and if round == recipient.round and recipient.attempt is some(attempt) {
+        sender.accepted.has(attempt.proposal)
+      }
+    :refuse(_, _) => true
+  }
+}
+
+spec fn is_known(submitted: Corrections, envelope: Envelope) -> Bool {
+  if envelope.message is :propose(_, set) | :refuse(_, set) { contains(submitted, set) }
+}
+
+// Two majorities share an office, and the sets that one office accepts nest.
+proof fn majorities_nest(offices: [Office], a: Sheet, b: Sheet) {
+  require has_majority(offices, a), has_majority(offices, b)
+  claim nest(a.corrections, b.corrections)
+
+  voter = shared_voter(a.answers, b.answers)
+  prove offices[voter].accepted.has(a.corrections) and offices[voter].accepted.has(b.corrections)
+}
+
+// Returns an office that accepted both times, if there are so many acceptances that one must have.
+spec fn shared_voter(a: [Answer], b: [Answer]) -> Int {
+  claim if a.size == b.size
+      and a.count(answer => answer is :accepted) + b.count(answer => answer is :accepted) > a.size {
+    0 <= result < a.size and a[result] is :accepted and b[result] is :accepted
+  }
+
+  last = a.size - 1
+  if last < 0 or a.size != b.size or (a[last] is :accepted and b[last] is :accepted) { return last }
+  shared_voter(a[..last], b[..last])
+}
 
 pub fn Cluster.new(office_count: OfficeCount) -> Cluster {
+  claim result.offices.size == office_count and result.sheets.is_empty()
+  claim every c: Int { not result.submitted.has(c) }
+
   Cluster { offices: List.filled_by(office_count, id => Office(id, office_count)) }
 }
 
 // The event has to name an office that exists, or a message that's in flight.
 pub fn Cluster.apply(edit self, event: Event) {
+  // Only a submission adds to `submitted`, and no sheet is ever changed or withdrawn.
+  claim every c: Int {
+    if @submitted.has(c) {
+      (old @submitted).has(c) or (event is :submit(_, given) and given == c)
+    }
+  }
+
+  claim (old @sheets).is_prefix_of(@sheets)
+
   match event {
     :submit(at, correction) => if @offices[at].is_up {
       @submitted.add(correction)
@@ -49,12 +141,37 @@ pub fn Cluster.apply(edit self, event: Event) {
 }
 
 fn Cluster.step(edit self, at: OfficeId, input: Input) {
+  require at < @offices.size
+  proved require match input {
+    :submit(correction) => @submitted.has(correction)
+    :receive(from, message) => is_true(@offices, Envelope { from, to: at, message })
+      and is_known(@submitted, Envelope { from, to: at, message })
+    :timeout | :crash | :restart => true
+  }
+
+  spec before = @offices
   output = @offices[at].handle(input)
-  if output.sheet is some(sheet) { @sheets.push(sheet) }
+  prove every id, member in @offices { member.follows(before[id]) }
+  prove every sheet in @sheets { has_majority(@offices, sheet) }
+  prove every member in @offices { has_true_votes(@offices, member) }
+  prove every _, envelope in @in_flight { is_true(@offices, envelope) }
+  prove every envelope in output.sends { is_true(@offices, envelope) }
+  prove every envelope in output.sends { is_known(@submitted, envelope) }
+  if output.sheet is some(sheet) {
+    prove has_majority(@offices, sheet)
+    prove every other in @sheets { nest(sheet.corrections, other.corrections) } by {
+      majorities_nest(@offices, sheet, other)
+    }
+
+    @sheets.push(sheet)
+  }
+
   for envelope in output.sends { @post(envelope) }
 }
 
 fn Cluster.post(edit self, envelope: Envelope) {
+  proved require is_true(@offices, envelope) and is_known(@submitted, envelope)
+
   @in_flight[@next_message] = envelope
   @next_message += 1
 }
