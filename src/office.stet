@@ -17,6 +17,9 @@ pub type Message = propose(Round, Corrections) | accept(Round) | refuse(Round, l
 
 pub data Envelope { from: OfficeId, to: OfficeId, message: Message }
 
+// What an office sends to itself doesn't cross the network.
+pub fn Envelope.is_local(self) -> Bool { @from == @to }
+
 pub type Input =
   | submit(Correction)
   | receive(from: OfficeId, Message)

@@ -1,0 +1,114 @@
+import ./scenario { Action, Time }
+
+const perfect = Network { loss: 0, repeats: 0, max_delay: 1 }
+
+fn scenario_of(office_count: Size, steps: [(Time, OfficeId, Action)]) -> Scenario {
+  Scenario {
+    offices: List.filled(office_count, "office"),
+    corrections: List.filled(10, "correction"),
+    steps: steps.map(((time, at, action)) => Step { time, office: at, action }),
+  }
+}
+
+// Returns each sheet's time, office and corrections, on a network that always takes 1 ms.
+fn issues(
+  office_count: Size,
+  steps: [(Time, OfficeId, Action)],
+) -> List<(Int, OfficeId, List<Size>)> {
+  outcome = run(scenario_of(office_count, steps), perfect, 1, (_, _) => {})
+  List.filled_by(outcome.issue_times.size, index => {
+    sheet = outcome.cluster.sheets[index]
+    (outcome.issue_times[index], sheet.issuer, sheet.corrections.list())
+  })
+}
+
+test "a lone office is its own majority" {
+  expect issues(1, [(5, 0, :submit(0)), (9, 0, :submit(1))]) == [(5, 0, [0]), (9, 0, [0, 1])]
+}
+
+test "an unopposed sheet takes one round trip" {
+  expect issues(3, [(5, 1, :submit(0))]) == [(7, 1, [0])]
+}
+
+test "two offices that collide both issue the union" {
+  expect issues(2, [(0, 0, :submit(0)), (0, 1, :submit(1))]) == [(4, 0, [0, 1]), (4, 1, [0, 1])]
+}
+
+test "with no majority, the run ends and nothing is issued" {
+  expect issues(4, [(0, 2, :crash), (0, 3, :crash), (1, 0, :submit(0))]).is_empty()
+}
+
+test "a sheet waits out an outage, however long" {
+  later: Time = 1 << 56
+  expect issues(2, [(later, 1, :restart), (0, 1, :crash), (1, 0, :submit(0))])
+    == [(Int(later) + 5, 0, [0])]
+}
+
+test "an office that's down turns a submission away" {
+  var last: Happening? = none
+  scenario = scenario_of(3, [(0, 1, :crash), (1, 1, :submit(4))])
+  outcome = run(scenario, perfect, 1, (_, happening) => { last = happening })
+  expect last == :turned_away(1, 4) and outcome.cluster.submitted.is_empty()
+}
+
+test "the network loses and repeats about as many messages as it's told to" {
+  steps = List.filled_by(500, n => (Time(n * 100), OfficeId(0), Action.submit(0)))
+  var lost = 0, delivered = 0
+  lossy = Network { loss: 25, repeats: 0, max_delay: 1 }
+  _ = run(scenario_of(2, steps), lossy, 1, (_, happening) => {
+    if happening is :lost(_) { lost += 1 }
+    if happening is :delivered(envelope) and not envelope.is_local() { delivered += 1 }
+  })
+
+  expect 20 <= 100 * lost / (lost + delivered) <= 30
+
+  var proposals = 0
+  _ = run(scenario_of(2, steps), Network { ..perfect, repeats: 50 }, 1, (_, happening) => {
+    if happening is :delivered(Envelope { to: 1, .. }) { proposals += 1 }
+  })
+
+  expect 900 <= proposals <= 1100
+}
+
+test "sheets keep coming under a steady stream of submissions" {
+  steps = List.filled_by(900, n => (Time(n), OfficeId(n % 3), Action.submit(n)))
+  outcome = run(scenario_of(3, steps), Network { ..perfect, max_delay: 10 }, 1, (_, _) => {})
+  expect outcome.issue_times.count(time => time < 900) >= 20
+}
+
+type Few = Size where 1 <= it <= 5
+type Move = submit(u8) | crash | restart
+
+test "once a majority are up, each office that's up issues all that it took" (
+  office_count: Few,
+  moves: List<(u8, u8, Move)>,
+  network: Network,
+  seed: Int,
+) {
+  steps = moves.map(((time, at, move)) => {
+    action: Action = match move {
+      :submit(correction) => :submit(correction)
+      :crash => :crash
+      :restart => :restart
+    }
+
+    (Time(time), OfficeId(Int(at) % office_count), action)
+  })
+
+  var taken = List<(OfficeId, Correction)>()
+  outcome = run(scenario_of(office_count, steps), network, seed, (_, happening) => {
+    if happening is :played(Step { office: at, action: :submit(correction), .. }) {
+      taken.push((at, correction))
+    }
+  })
+
+  offices = outcome.cluster.offices
+  expect outcome.cluster.in_flight.is_empty()
+  if 2 * offices.count(member => member.is_up) <= office_count { return }
+  for (at, correction) in taken {
+    expect not offices[at].is_up
+      or outcome.cluster.sheets.any(
+        sheet => sheet.issuer == at and sheet.corrections.has(correction)
+      )
+  }
+}
