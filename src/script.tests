@@ -1,0 +1,61 @@
+const example = """
+  # Steps needn't be in order.
+  offices Leeds  Zürich
+
+  9 Leeds restarts
+  3\tZürich   submits  Coat #114:  cut two 
+  3 Leeds submits Skirt 7
+  3 Leeds crashes
+  4 Zürich submits Skirt 7
+  """
+
+test "steps are sorted by time, and the same wording is the same correction" {
+  expect parse(example) == Scenario {
+    offices: ["Leeds", "Zürich"],
+    corrections: ["Coat #114:  cut two", "Skirt 7"],
+    steps: [
+      Step { time: 3, office: 1, action: :submit(0) },
+      Step { time: 3, office: 0, action: :submit(1) },
+      Step { time: 3, office: 0, action: :crash },
+      Step { time: 4, office: 1, action: :submit(1) },
+      Step { time: 9, office: 0, action: :restart },
+    ],
+  }
+}
+
+expect parse("offices A\r\n72057594037927936 A crashes\r\n").steps[0].time == 1 << 56
+
+expect parse("") fails Mistake { line: 1, problem: :no_offices }
+expect parse("\noffices") fails Mistake { line: 2, problem: :no_offices }
+expect parse("0 A crashes") fails Mistake { line: 1, problem: :no_offices }
+expect parse("offices A B A") fails Mistake { line: 1, problem: :repeated_office }
+expect parse("offices A\n0 B crashes") fails Mistake { line: 2, problem: :unknown_office }
+
+expect parse("offices A\n2 A crashes\n1 A crashes") fails Mistake {
+  line: 2,
+  problem: :already_down,
+}
+
+expect parse("offices A\n2 A crashes\n1 A restarts") fails Mistake { line: 3, problem: :already_up }
+
+test "a time is a whole number in range" {
+  time = each("-1", "1.5", "5ms", "72057594037927937", "99999999999999999999")
+  expect parse("offices A\n{time} A crashes") fails Mistake { line: 2, problem: :bad_time }
+}
+
+test "only a submission has a wording" {
+  action = each("", "submits", "crashes badly", "restarts now", "sleeps")
+  expect parse("offices A\n0 A {action}") fails Mistake { line: 2, problem: :bad_action }
+}
+
+test "a damaged script is refused, or names only what exists" (position: u16, new_byte: u8?) {
+  var bytes = copy example.bytes
+  index = Int(position) % bytes.size
+  if new_byte is some(byte) { bytes[index] = byte } else { bytes.truncate(index) }
+
+  parsed = parse(bytes.utf8_lossy()) catch _ { return }
+  for step in parsed.steps {
+    expect step.office < parsed.offices.size
+    expect step.action is not :submit(correction) or correction < parsed.corrections.size
+  }
+}
