@@ -7,7 +7,7 @@
 import ./office { Correction, OfficeId }
 import ./scenario { Action, Scenario, Step, Time }
 
-pub table Problem | message: Str {
+pub table Problem | message: LogLine {
   no_offices      | "expected `offices` and the name of each"
   repeated_office | "two offices have the same name"
   bad_time        | "expected a time in whole milliseconds, from 0 to 2^56"
