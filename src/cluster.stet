@@ -5,7 +5,7 @@ import ./office {
   Answer, Correction, Corrections, Envelope, Input, Office, OfficeId, Sheet, contains, nest,
 }
 
-pub type OfficeCount = Size where it >= 1, "there has to be at least one office"
+pub type OfficeCount = Size where it >= 1
 
 // Messages are numbered in the order they're sent.
 pub type MessageId = Int

@@ -1,7 +1,8 @@
-// The command: it reads a scenario, plays it on the simulated network and prints the chain.
+// The command: it reads or makes up a scenario, simulates it and prints the chain.
 import cli
 import io
 import printf
+import ./generate
 import ./report
 import ./scenario { Scenario }
 import ./script
@@ -10,14 +11,15 @@ import ./simulation { Delay, Network, Percent }
 // Simulates offices that issue correction sheets with no leader, and prints the chain of sheets.
 data Options {
   seed: Int = 1,          // the same seed gives the same run
-  loss: Percent = 10,     // percent of messages that are lost, up to 99
-  repeats: Percent = 5,   // percent of messages that arrive again, up to 99
+  loss: Percent = 10,     // percent of messages that are lost
+  repeats: Percent = 5,   // percent of messages that arrive again
   max_delay: Delay = 20,  // the most milliseconds that a message takes
   command: Command,
 }
 
 type Command =
-  | play(script: cli.FileOrDash)  // play a script of submissions, crashes and restarts
+  | random(generate.Shape)        // make up submissions, crashes and restarts
+  | play(script: cli.FileOrDash)  // play those in a script
 
 Options is cli.Cli { command as "COMMAND" }
 
@@ -36,6 +38,7 @@ fn print_line(line: Str) {
 fn main() -> u8 {
   options = cli.read<Options>("errata") catch e { return cli.report(e) }
   scenario = match options.command {
+    :random(shape) => generate.scenario_for(shape, options.seed)
     :play(file) => read_script(file) catch e {
       return match e {
         io.Error(reason) => io.report(2, "errata: {reason}")

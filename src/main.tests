@@ -68,3 +68,45 @@ test "a bad script exits with 1, and a bad command line with 2" with scenarios {
     }
   })
 }
+
+test "the seed decides the run" with scenarios {
+  with_tool(() => {
+    first = run_command("random --seed 7")
+    expect first.exit_code == 0 and first == run_command("random --seed 7")
+    expect first != run_command("random --seed 8")
+    expect run_command("random --offices 0").exit_code == 2
+  })
+}
+
+type Few = Size where 1 <= it <= 7
+
+// Reads the chain back as support staff would, by adding up its differences.
+test "the printed chain adds up, and loses no correction that was taken" (
+  offices: Few,
+  crashes: Few,
+  seed: u32,
+) with scenarios {
+  with_tool(() => {
+    result = run_command("random --offices {offices} --crashes {crashes} --seed {seed} --loss 30")
+    expect result.exit_code == 0
+
+    var listed = Set<Text>(), editions = 0
+    for paragraph in result.stdout.split_text("\n\n") {
+      if not paragraph.starts_with("Edition") { continue }
+      lines = paragraph.lines()
+      for line in lines[1..] {
+        if line.strip_prefix("  + ") is some(wording) {
+          expect listed.add(wording)
+        } else {
+          expect line.cut_text("accepted by ").1 is some(names)
+            and 2 * Set.of(names.split_text(", ").map(name => "{name}")).size > offices
+        }
+      }
+
+      editions += 1
+      expect lines[0] == "Edition {editions}: {listed.size.with_noun("correction")}"
+    }
+
+    expect listed.size + result.stdout.count("(turned away by an office that was down)") == 10
+  })
+}

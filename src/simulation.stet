@@ -7,7 +7,7 @@ import ./scenario { Scenario, Step }
 
 // At 100, a run would never end.
 pub type Percent = Int where 0 <= it <= 99
-pub type Delay = u32 where it >= 1, "has to be at least 1"
+pub type Delay = u32 where it >= 1
 
 pub data Network { loss: Percent, repeats: Percent, max_delay: Delay }
 
