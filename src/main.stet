@@ -10,10 +10,11 @@ import ./simulation { Delay, Network, Percent }
 
 // Simulates offices that issue correction sheets with no leader, and prints the chain of sheets.
 data Options {
-  seed: Int = 1,          // the same seed gives the same run
-  loss: Percent = 10,     // percent of messages that are lost
-  repeats: Percent = 5,   // percent of messages that arrive again
-  max_delay: Delay = 20,  // the most milliseconds that a message takes
+  seed: Int = 1,                      // the same seed gives the same run
+  loss: Percent = 10,                 // percent of messages that are lost
+  repeats: Percent = 5,               // percent of messages that arrive again
+  max_delay: Delay = 20,              // the most milliseconds that a message takes
+  timeline: report.Detail = :events,  // how much of the run to show above the chain
   command: Command,
 }
 
@@ -21,7 +22,7 @@ type Command =
   | random(generate.Shape)        // make up submissions, crashes and restarts
   | play(script: cli.FileOrDash)  // play those in a script
 
-Options is cli.Cli { command as "COMMAND" }
+Options is cli.Cli { timeline as "--timeline", command as "COMMAND" }
 
 type NotText {}
 
@@ -50,7 +51,13 @@ fn main() -> u8 {
   }
 
   network = Network { loss: options.loss, repeats: options.repeats, max_delay: options.max_delay }
-  outcome = simulation.run(scenario, network, options.seed, (_, _) => {})
+  outcome = simulation.run(scenario, network, options.seed, (time, happening) => {
+    if report.timeline_line(scenario, options.timeline, time, happening) is some(line) {
+      print_line(line)
+    }
+  })
+
+  if options.timeline is not :off and not scenario.steps.is_empty() { print_line("") }
   for line in report.chain_lines(scenario, outcome) { print_line(line) }
   0
 }

@@ -36,7 +36,7 @@ test "it prints the chain with its differences, and what's on no sheet" with sce
 
     """
   with_tool(() => {
-    expect run_command("play - {perfect}", input: input) == CommandResult { stdout }
+    expect run_command("play - {perfect} --timeline off", input: input) == CommandResult { stdout }
   })
 }
 
@@ -108,5 +108,37 @@ test "the printed chain adds up, and loses no correction that was taken" (
     }
 
     expect listed.size + result.stdout.count("(turned away by an office that was down)") == 10
+  })
+}
+
+test "the timeline shows events, and messages if they're asked for" with scenarios {
+  input = """
+    offices Leeds Lyon
+    0 Leeds submits collar
+    0 Lyon submits hem
+    4 Lyon crashes
+    5 Lyon submits cuff
+    """
+  expected = """
+         0 ms  Leeds submits #1 collar
+         0 ms  Lyon submits #2 hem
+         1 ms    Leeds to Lyon: round 1 proposes #1
+         1 ms    Lyon to Leeds: round 1 proposes #2
+         2 ms    Lyon to Leeds: round 1 lacks #2
+         2 ms    Leeds to Lyon: round 1 lacks #1
+         3 ms    Leeds to Lyon: round 2 proposes #1-2
+         3 ms    Lyon to Leeds: round 2 proposes #1-2
+         4 ms  Lyon crashes
+         4 ms    Lyon to Leeds: round 2 is accepted
+         4 ms  Leeds issues a sheet with #1-2
+         4 ms    Leeds to Lyon: round 2 is accepted (lost)
+         5 ms  Lyon is down, and turns away #3 cuff
+    """
+  events = expected.lines().filter(line => not line.contains("round")).join("\n")
+  with_tool(() => {
+    chain = run_command("play - {perfect} --timeline off", input: input).stdout
+    expect run_command("play - {perfect}", input: input).stdout == "{events}\n\n{chain}"
+    expect run_command("play - {perfect} --timeline messages", input: input).stdout
+      == "{expected}\n\n{chain}"
   })
 }

@@ -1,9 +1,9 @@
 // Words a run for a reader.
 import bitset { BitSet }
 import ./chain
-import ./office { Sheet }
+import ./office { Corrections, Envelope, Sheet }
 import ./scenario { Scenario }
-import ./simulation { Outcome }
+import ./simulation { Happening, Outcome }
 
 // Returns the lines that show the chain, oldest first, and then any corrections that aren't on it.
 pub fn chain_lines(scenario: Scenario, outcome: Outcome) -> List<Text> {
@@ -53,3 +53,59 @@ fn issue_note(scenario: Scenario, sheet: Sheet, time: Int) -> Text {
   issuer = scenario.offices[sheet.issuer]
   "issued by {issuer} at {time} ms on try {sheet.tries}, accepted by {acceptors.join(", ")}"
 }
+
+pub type Detail =
+  | off
+  | events    // Submissions, crashes, restarts and sheets.
+  | messages  // Those, and each message between offices.
+
+// Returns the timeline's line for a happening, or none if it's left out at this level of detail.
+pub fn timeline_line(scenario: Scenario, detail: Detail, time: Int, happening: Happening) -> Text? {
+  if not is_shown(detail, happening) { return none }
+
+  names = scenario.offices
+  text = match happening {
+    :played(step) => match step.action {
+      :submit(c) => "{names[step.office]} submits #{c + 1} {scenario.corrections[c]}"
+      :crash => "{names[step.office]} crashes"
+      :restart => "{names[step.office]} restarts"
+    }
+    :turned_away(at, c) => "{names[at]} is down, and turns away #{c + 1} {scenario.corrections[c]}"
+    :issued(sheet) => "{names[sheet.issuer]} issues a sheet with {numbers(sheet.corrections)}"
+    :delivered(envelope) => "  {message_note(names, envelope)}"
+    :lost(envelope) => "  {message_note(names, envelope)} (lost)"
+  }
+
+  "{"{time}".pad_start(6)} ms  {text}"
+}
+
+fn is_shown(detail: Detail, happening: Happening) -> Bool {
+  match happening {
+    :played(_) | :turned_away(_, _) | :issued(_) => detail is not :off
+    :delivered(envelope) | :lost(envelope) => detail is :messages and not envelope.is_local()
+  }
+}
+
+fn message_note(names: [Text], envelope: Envelope) -> Text {
+  content = match envelope.message {
+    :propose(round, proposal) => "round {round} proposes {numbers(proposal)}"
+    :accept(round) => "round {round} is accepted"
+    :refuse(round, lacking) => "round {round} lacks {numbers(lacking)}"
+  }
+
+  "{names[envelope.from]} to {names[envelope.to]}: {content}"
+}
+
+// Numbers corrections from 1, and shortens runs, as in "#1-4 #7".
+fn numbers(corrections: Corrections) -> Text {
+  var runs = List<Text>(), first = 0
+  for c in corrections.iter() {
+    if not corrections.has(c - 1) { first = c }
+    if corrections.has(c + 1) { continue }
+    runs.push(if first == c { "#{c + 1}" } else { "#{first + 1}-{c + 1}" })
+  }
+
+  runs.join(" ")
+}
+
+expect numbers(BitSet.of([0, 1, 2, 3, 6, 63, 64])) == "#1-4 #7 #64-65"
