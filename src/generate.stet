@@ -37,9 +37,9 @@ pub fn scenario_for(shape: Shape, seed: Int) -> Scenario {
   var rng = random.stream(seed, 1)
   var steps = List<Step>(), corrections = List<Text>()
 
-  for correction in 0..shape.corrections {
+  submission_times = List.filled_by(shape.corrections, _ => Time(rng.between(0, shape.span)))
+  for correction, time in submission_times.sorted() {
     corrections.push("{pick(edit rng, garments)} {101 + correction}: {pick(edit rng, fixes)}")
-    time = rng.between(0, shape.span)
     steps.push(Step { time, office: rng.below(shape.offices), action: :submit(correction) })
   }
 

@@ -15,7 +15,7 @@ test "a scenario has the shape asked for, and leaves every office up" (
   for step in made.steps {
     expect step.time <= span and step.office < offices
     match step.action {
-      :submit(correction) => expect correction < corrections and submitted.add(correction)
+      :submit(correction) => expect correction == submitted.size and submitted.add(correction)
       :crash => expect down.add(step.office)
       :restart => expect down.swap_remove(step.office)
     }

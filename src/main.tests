@@ -21,16 +21,16 @@ test "it prints the chain with its differences, and what's on no sheet" with sce
     Edition 1: 2 corrections
       issued by Leeds at 4 ms on try 2, accepted by Leeds, Lyon
       issued by Lyon at 4 ms on try 2, accepted by Leeds, Lyon
-      + Coat: cut two collars
-      + Skirt: the hem is 3 cm
+      + #1 Coat: cut two collars
+      + #2 Skirt: the hem is 3 cm
 
     Edition 2: 3 corrections
       issued by Lyon at 12 ms on try 1, accepted by Leeds, Lyon
-      + Cape: add a notch
+      + #3 Cape: add a notch
 
     On no sheet
-      Vest: four buttons (turned away by an office that was down)
-      Robe: a longer belt (waiting for offices to restart)
+      #4 Vest: four buttons (turned away by an office that was down)
+      #5 Robe: a longer belt (waiting for offices to restart)
 
     3 sheets in 2 editions, with 3 of 5 corrections.
 
@@ -50,7 +50,7 @@ test "a script with no steps issues nothing" with scenarios {
 test "a script can't control the terminal" with scenarios {
   with_tool(() => {
     stdout = run_command("play -", input: "offices A\n0 A submits a\tb\u{1b}[2J").stdout
-    expect stdout.contains("+ a b\u{fffd}[2J\n") and not stdout.contains("\u{1b}")
+    expect stdout.contains("+ #1 a b\u{fffd}[2J\n") and not stdout.contains("\u{1b}")
   })
 }
 

@@ -1,7 +1,7 @@
 // Words a run for a reader.
 import bitset { BitSet }
 import ./chain
-import ./office { Corrections, Envelope, Sheet }
+import ./office { Correction, Corrections, Envelope, Sheet }
 import ./scenario { Scenario }
 import ./simulation { Happening, Outcome }
 
@@ -17,14 +17,14 @@ pub fn chain_lines(scenario: Scenario, outcome: Outcome) -> List<Text> {
       lines.push("  {issue_note(scenario, sheets[at], outcome.issue_times[at])}")
     }
 
-    for correction in edition.added.iter() { lines.push("  + {scenario.corrections[correction]}") }
+    for correction in edition.added.iter() { lines.push("  + {label(scenario, correction)}") }
     lines.push("")
     issued = edition.corrections
   }
 
   if issued.count() < scenario.corrections.size {
     lines.push("On no sheet")
-    for correction, wording in scenario.corrections {
+    for correction in 0..scenario.corrections.size {
       if issued.has(correction) { continue }
       reason = if outcome.cluster.submitted.has(correction) {
         "waiting for offices to restart"
@@ -32,7 +32,7 @@ pub fn chain_lines(scenario: Scenario, outcome: Outcome) -> List<Text> {
         "turned away by an office that was down"
       }
 
-      lines.push("  {wording} ({reason})")
+      lines.push("  {label(scenario, correction)} ({reason})")
     }
 
     lines.push("")
@@ -42,6 +42,11 @@ pub fn chain_lines(scenario: Scenario, outcome: Outcome) -> List<Text> {
   share = "{issued.count().with_commas()} of {scenario.corrections.size.with_noun("correction")}"
   lines.push("{totals}, with {share}.")
   lines
+}
+
+// A reader sees corrections numbered from 1.
+fn label(scenario: Scenario, correction: Correction) -> Text {
+  "#{correction + 1} {scenario.corrections[correction]}"
 }
 
 fn issue_note(scenario: Scenario, sheet: Sheet, time: Int) -> Text {
@@ -66,11 +71,11 @@ pub fn timeline_line(scenario: Scenario, detail: Detail, time: Int, happening: H
   names = scenario.offices
   text = match happening {
     :played(step) => match step.action {
-      :submit(c) => "{names[step.office]} submits #{c + 1} {scenario.corrections[c]}"
+      :submit(c) => "{names[step.office]} submits {label(scenario, c)}"
       :crash => "{names[step.office]} crashes"
       :restart => "{names[step.office]} restarts"
     }
-    :turned_away(at, c) => "{names[at]} is down, and turns away #{c + 1} {scenario.corrections[c]}"
+    :turned_away(at, c) => "{names[at]} is down, and turns away {label(scenario, c)}"
     :issued(sheet) => "{names[sheet.issuer]} issues a sheet with {numbers(sheet.corrections)}"
     :delivered(envelope) => "  {message_note(names, envelope)}"
     :lost(envelope) => "  {message_note(names, envelope)} (lost)"
@@ -96,7 +101,7 @@ fn message_note(names: [Text], envelope: Envelope) -> Text {
   "{names[envelope.from]} to {names[envelope.to]}: {content}"
 }
 
-// Numbers corrections from 1, and shortens runs, as in "#1-4 #7".
+// Lists corrections by number, and shortens runs, as in "#1-4 #7".
 fn numbers(corrections: Corrections) -> Text {
   var runs = List<Text>(), first = 0
   for c in corrections.iter() {
