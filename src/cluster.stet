@@ -5,7 +5,7 @@ import ./office {
   Answer, Correction, Corrections, Envelope, Input, Office, OfficeId, Sheet, contains, nest,
 }
 
-pub type OfficeCount = Size where it >= 1
+pub type OfficeCount = Int where 1 <= it <= 1 << 56
 
 // Messages are numbered in the order they're sent.
 pub type MessageId = Int
@@ -85,6 +85,12 @@ spec fn is_known(submitted: Corrections, envelope: Envelope) -> Bool {
   if envelope.message is :propose(_, set) | :refuse(_, set) { contains(submitted, set) }
 }
 
+spec fn is_proposed(offices: [Office], sheet: Sheet) -> Bool {
+  sheet.issuer < offices.size
+    and offices[sheet.issuer].attempt is some(attempt)
+    and sheet.corrections == attempt.proposal
+}
+
 // Two majorities share an office, and the sets that one office accepts nest.
 proof fn majorities_nest(offices: [Office], a: Sheet, b: Sheet) {
   require has_majority(offices, a), has_majority(offices, b)
@@ -124,6 +130,9 @@ pub fn Cluster.apply(edit self, event: Event) {
 
   claim (old @sheets).is_prefix_of(@sheets)
 
+  // A new sheet is exactly what its office was proposing.
+  claim every sheet in @sheets[(old @sheets).size..] { is_proposed(old @offices, sheet) }
+
   match event {
     :submit(at, correction) => if @offices[at].is_up {
       @submitted.add(correction)
@@ -148,6 +157,9 @@ fn Cluster.step(edit self, at: OfficeId, input: Input) {
       and is_known(@submitted, Envelope { from, to: at, message })
     :timeout | :crash | :restart => true
   }
+
+  claim @sheets.size >= (old @sheets).size
+  claim every sheet in @sheets[(old @sheets).size..] { is_proposed(old @offices, sheet) }
 
   spec before = @offices
   output = @offices[at].handle(input)

@@ -129,6 +129,14 @@ pub fn Office.handle(edit self, input: Input) -> Output {
   claim @follows(old self)
   claim every envelope in result.sends { @may_send(envelope, input) }
 
+  // `accepted` records only a proposal that the office has answered with an acceptance.
+  claim every set in @accepted {
+    (old @accepted).has(set)
+      or (input is :receive(_, :propose(_, proposal))
+        and set == proposal
+        and result.sends.any(envelope => envelope.message is :accept(_)))
+  }
+
   // An office invents no correction, and owes each one that it takes until it has issued it.
   claim every c: Int {
     if @knows(c) { (old self).knows(c) or input.carries(c) }
