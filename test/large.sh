@@ -1,0 +1,27 @@
+#!/bin/sh
+# Runs the built program, $PROGRAM, on large and hostile scenarios.
+set -eu
+
+expect_totals() {
+  expected=$1
+  shift
+  "$PROGRAM" "$@" --timeline off > out
+  tail -n 1 out | grep -qF -- "$expected" || { echo "$*: got $(tail -n 1 out)"; exit 1; }
+}
+
+# With no crashes nothing is turned away, so every correction has to be issued.
+expect_totals 'with 50,000 of 50,000' random --crashes 0 --corrections 50000 --span 1000000
+expect_totals 'with 1,000 of 1,000' random --crashes 0 --offices 200 --corrections 1000
+expect_totals 'with 10 of 10' random --crashes 0 --loss 99 --repeats 99
+expect_totals 'with 10 of 10' random --crashes 0 --max-delay 4294967295 --span 72057594037927936
+
+# Each office in turn takes a correction, and crashes before it can hear an answer.
+awk 'BEGIN {
+  print "offices 0 1 2"
+  for (n = 0; n < 20000; n++) {
+    print n * 30, n % 3, "submits correction", n
+    print n * 30 + 1, n % 3, "crashes"
+    print n * 30 + 40, n % 3, "restarts"
+  }
+}' > script
+expect_totals 'with 20,000 of 20,000' play script
