@@ -1,12 +1,12 @@
 // Puts issued sheets in order from oldest to newest, and works out their differences.
 import bitset { BitSet }
-import ./office { Corrections, Sheet }
+import ./office { Correction, Sheet }
 
 // All the sheets that have one set of corrections.
 pub data Edition {
-  corrections: Corrections,
-  added: Corrections,  // Those that the edition before doesn't have.
-  sheets: List<Int>,   // Positions among the sheets, in the order they were issued.
+  size: Size,
+  added: List<Correction>,  // Those that the edition before doesn't have.
+  sheets: List<Int>,        // Positions among the sheets, in the order they were issued.
 }
 
 // The sheets have to nest, as a cluster's do. Then the newer of two is simply the longer.
@@ -22,7 +22,7 @@ pub fn editions(sheets: [Sheet]) -> List<Edition> {
     if chain.is_empty() or corrections != newest {
       var added = copy corrections
       added.remove_all(newest)
-      chain.push(Edition { corrections, added, sheets: [] })
+      chain.push(Edition { size: sizes[at], added: added.list(), sheets: [] })
       newest = corrections
     }
 

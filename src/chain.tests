@@ -1,7 +1,7 @@
 // Returns what each edition adds, and which sheets it has.
 fn chain_of(sets: [List<Size>]) -> List<(List<Size>, List<Int>)> {
   sheets = sets.map(set => Sheet { issuer: 0, corrections: BitSet.of(set), answers: [], tries: 1 })
-  editions(sheets).map(edition => (edition.added.list(), edition.sheets))
+  editions(sheets).map(edition => (edition.added, edition.sheets))
 }
 
 expect chain_of([]).is_empty()

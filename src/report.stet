@@ -12,14 +12,17 @@ pub fn chain_lines(scenario: Scenario, outcome: Outcome) -> List<Text> {
 
   var lines = List<Text>(), issued = BitSet.new()
   for index, edition in editions {
-    lines.push("Edition {index + 1}: {edition.corrections.count().with_noun("correction")}")
+    lines.push("Edition {index + 1}: {edition.size.with_noun("correction")}")
     for at in edition.sheets {
       lines.push("  {issue_note(scenario, sheets[at], outcome.issue_times[at])}")
     }
 
-    for correction in edition.added.iter() { lines.push("  + {label(scenario, correction)}") }
+    for correction in edition.added {
+      lines.push("  + {label(scenario, correction)}")
+      issued.add(correction)
+    }
+
     lines.push("")
-    issued = edition.corrections
   }
 
   if issued.count() < scenario.corrections.size {
