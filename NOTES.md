@@ -11,3 +11,16 @@
 4. A sheet is issued only after a majority of all the offices have accepted that exact set.
 5. A sheet that's begun after another was issued never drops a correction from it.
 6. A correction that an office has taken gets onto a sheet, once that office and a majority are up.
+
+## Other rules
+- A majority is more than half of all the offices, up or down. An office votes on its own proposal, and its messages to itself are instant and never lost.
+- An office holds what was submitted to it, and what it has seen in proposals and answers. It begins a sheet only for what was submitted to it.
+- A correction that's submitted while its office is at work on a sheet waits for that office's next sheet.
+- An office tries again once a majority have answered without a majority accepting. It asks silent peers again after twice `--max-delay`, plus 1 ms.
+- An office that's down turns a submission away, and nobody submits it again. One that restarts begins again on what it hadn't issued.
+- A run ends when nothing more can happen. Corrections that are on no sheet are then listed with the reason, and the exit code is still 0.
+- In a script, the same wording is the same correction, and corrections are numbered in the order they're first written. Submitting one again issues another sheet.
+- A script's steps may be in any order, and those for one time run as written, ahead of that time's messages. An office's crashes and restarts have to alternate.
+- An office's name is one word, and case matters. Blank lines and lines that start with `#` are skipped. A time is from 0 to 2^56 ms.
+- `random` restarts every office that it crashes, within `--span`.
+- A tab in a script is printed as a space, and any other control character as U+FFFD.
