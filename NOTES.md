@@ -19,7 +19,8 @@
 - An office tries again once a majority have answered without a majority accepting. It asks silent peers again after twice `--max-delay`, plus 1 ms.
 - An office that's down turns a submission away, and nobody submits it again. One that restarts begins again on what it hadn't issued.
 - A run ends when nothing more can happen. Corrections that are on no sheet are then listed with the reason, and the exit code is still 0.
-- In a script, the same wording is the same correction, and corrections are numbered in the order they're first written. Submitting one again issues another sheet.
+- In a script, the same wording is the same correction, and corrections are numbered in the order they're first written.
+- Submitting a correction again issues another sheet, unless that office has a sheet under way that comes out with the correction on it. Then that one sheet serves for both.
 - A script's steps may be in any order, and those for one time run as written, ahead of that time's messages. An office's crashes and restarts have to alternate.
 - An office's name is one word, and case matters. Blank lines and lines that start with `#` are skipped. A time is from 0 to 2^56 ms.
 - `random` restarts every office that it crashes, within `--span`.

@@ -40,6 +40,18 @@ test "it prints the chain with its differences, and what's on no sheet" with sce
   })
 }
 
+test "submitting again issues another sheet, unless the one under way has it" with scenarios {
+  // A's first sheet comes out at 2 ms, after that time's steps.
+  (again, sheets) =
+    each(("1 A", "1 sheet"), ("2 A", "1 sheet"), ("3 A", "2 sheets"), ("1 B", "2 sheets"))
+
+  input = "offices A B C\n0 A submits x\n{again} submits x"
+  with_tool(() => {
+    stdout = run_command("play - {perfect}", input: input).stdout
+    expect stdout.lines().last() == "{sheets} in 1 edition, with 1 of 1 correction."
+  })
+}
+
 test "a script with no steps issues nothing" with scenarios {
   with_tool(() => {
     expect run_command("play -", input: "offices Leeds")

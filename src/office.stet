@@ -90,6 +90,10 @@ pub spec fn Input.carries(self, c: Int) -> Bool {
 
 pub spec fn Office.knows(self, c: Int) -> Bool { @held.has(c) or @owed.has(c) }
 
+pub spec fn Office.works_when_due(self) -> Bool {
+  (@attempt is not none) == (@is_up and not @owed.is_empty())
+}
+
 // An office forgets nothing, and never uses one round for two proposals.
 pub spec fn Office.follows(self, earlier: Office) -> Bool {
   @id == earlier.id
@@ -137,17 +141,22 @@ pub fn Office.handle(edit self, input: Input) -> Output {
         and result.sends.any(envelope => envelope.message is :accept(_)))
   }
 
-  // An office invents no correction, and owes each one that it takes until it has issued it.
+  // An office invents no correction.
   claim every c: Int {
     if @knows(c) { (old self).knows(c) or input.carries(c) }
   }
 
-  claim if input is :submit(c) and old @is_up { @owed.has(c) }
+  // It owes each correction that it takes until it issues a sheet that has it, and no longer.
   claim every c: Int {
-    if (old @owed).has(c) {
-      @owed.has(c) or (result.sheet is some(sheet) and sheet.corrections.has(c))
-    }
+    is_taken = old @is_up and input is :submit(given) and given == c
+    is_issued = result.sheet is some(sheet) and sheet.corrections.has(c)
+    @owed.has(c) == (((old @owed).has(c) or is_taken) and not is_issued)
   }
+
+  claim if input is :submit(c) and old @is_up { @owed.has(c) }
+
+  // It's never idle while it's up and owes a correction, and never at work otherwise.
+  claim if (old self).works_when_due() { @works_when_due() }
 
   // An attempt begins with all that the office holds or owes, and its proposal only grows.
   claim if @attempt is some(now) {

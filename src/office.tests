@@ -67,6 +67,16 @@ test "a submission during an attempt waits for the next sheet" {
   expect output.sends == proposals(2, [7, 8], [0, 1, 2])
 }
 
+test "a waiting correction needs no sheet of its own if a later try picks it up" {
+  var office = proposer(3)
+  _ = office.handle(:submit(8))
+  _ = office.handle(:receive(1, :refuse(1, set([8]))))
+  _ = office.handle(:receive(0, :accept(2)))
+
+  output = office.handle(:receive(1, :accept(2)))
+  expect output.sheet?.corrections == set([7, 8]) and output.sends.is_empty()
+}
+
 test "a timeout asks again of just the offices that haven't answered" {
   var office = proposer(3)
   expect office.handle(:timeout).sends == proposals(1, [7], [1, 2])
