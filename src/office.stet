@@ -47,7 +47,7 @@ pub type Office {
   pub readonly id: OfficeId,
   pub readonly office_count: Size,
   pub readonly is_up: Bool = true,
-  // All that this office has proposed or heard of.
+  // All that this office has proposed, or has seen in a proposal or an answer.
   pub readonly held: Corrections = BitSet.new(),
   // What was submitted here, and isn't yet on a sheet of this office's.
   pub readonly owed: Corrections = BitSet.new(),
@@ -83,12 +83,27 @@ pub spec fn Message.carries(self, c: Int) -> Bool {
   self is :propose(_, set) | :refuse(_, set) and set.has(c)
 }
 
-pub spec fn Input.carries(self, c: Int) -> Bool {
-  (self is :submit(submitted) and submitted == c)
-    or (self is :receive(_, message) and message.carries(c))
+// Whether this is the right answer to a proposal, from an office that holds `held`.
+pub spec fn Message.is_answer(
+  self,
+  round: Round,
+  proposal: Corrections,
+  held: Corrections,
+) -> Bool {
+  match self {
+    :accept(answered) => answered == round and contains(proposal, held)
+    :refuse(answered, lacking) => answered == round
+      and not contains(proposal, held)
+      and every c: Int { lacking.has(c) == (held.has(c) and not proposal.has(c)) }
+    :propose(_, _) => false
+  }
 }
 
-pub spec fn Office.knows(self, c: Int) -> Bool { @held.has(c) or @owed.has(c) }
+// Whether this office began a sheet on its last input, before which it was `earlier`: it's at work
+// now, and either wasn't then or has issued that sheet.
+pub spec fn Office.has_just_begun(self, earlier: Office, has_issued: Bool) -> Bool {
+  @attempt is not none and (earlier.attempt is none or has_issued)
+}
 
 pub spec fn Office.works_when_due(self) -> Bool {
   (@attempt is not none) == (@is_up and not @owed.is_empty())
@@ -141,9 +156,17 @@ pub fn Office.handle(edit self, input: Input) -> Output {
         and result.sends.any(envelope => envelope.message is :accept(_)))
   }
 
-  // An office invents no correction.
+  // An office holds just what it has seen in messages, and what it owed when it began a sheet. So
+  // it invents no correction, and doesn't hold one that only waits for the next sheet.
   claim every c: Int {
-    if @knows(c) { (old self).knows(c) or input.carries(c) }
+    is_seen = old @is_up and input is :receive(_, message) and message.carries(c)
+    is_begun = @has_just_begun(old self, result.sheet is not none) and @owed.has(c)
+    @held.has(c) == ((old @held).has(c) or is_seen or is_begun)
+  }
+
+  // While it's up it answers every proposal, and goes only by what it holds.
+  claim if old @is_up and input is :receive(_, :propose(round, proposal)) {
+    result.sends is [reply] and reply.message.is_answer(round, proposal, old @held)
   }
 
   // It owes each correction that it takes until it issues a sheet that has it, and no longer.
@@ -218,16 +241,7 @@ pub fn Office.handle(edit self, input: Input) -> Output {
 // Accepts a proposal, or answers with the corrections that it lacks. Either way the office holds
 // the proposed corrections from now on, so that the next proposer hears of them.
 fn Office.answer(edit self, round: Round, proposal: Corrections) -> Message {
-  claim match result {
-    :accept(answered) => answered == round and proposal.has_all(old @held)
-    :refuse(answered, lacking) => answered == round
-      and not proposal.has_all(old @held)
-      and every c: Correction {
-        lacking.has(c) == ((old @held).has(c) and not proposal.has(c))
-      }
-    :propose(_, _) => false
-  }
-
+  claim result.is_answer(round, proposal, old @held)
   claim every c: Correction { @held.has(c) == ((old @held).has(c) or proposal.has(c)) }
 
   @held.add_all(proposal)

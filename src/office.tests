@@ -67,6 +67,17 @@ test "a submission during an attempt waits for the next sheet" {
   expect output.sends == proposals(2, [7, 8], [0, 1, 2])
 }
 
+test "a waiting correction is left out of answers and further tries, until its sheet begins" {
+  var office = proposer(3)
+  _ = office.handle(:submit(8))
+  expect office.answer(1, set([7])) == :accept(1)
+  expect office.answer(2, set([5])) == :refuse(2, set([7]))
+  expect office.handle(:receive(1, :refuse(1, set([5])))).sends == proposals(2, [5, 7], [0, 1, 2])
+
+  for voter in 0..2 { _ = office.handle(:receive(voter, :accept(2))) }
+  expect office.answer(3, set([5, 7])) == :refuse(3, set([8]))
+}
+
 test "a waiting correction needs no sheet of its own if a later try picks it up" {
   var office = proposer(3)
   _ = office.handle(:submit(8))
