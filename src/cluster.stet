@@ -18,6 +18,9 @@ pub type Event =
   | crash(OfficeId)
   | restart(OfficeId)
 
+// How things stood when an office began a sheet.
+pub data Beginning { held: Corrections, owed: Corrections }
+
 pub type Cluster {
   pub readonly offices: List<Office>,
   pub readonly in_flight: Map<MessageId, Envelope> = Map(),
@@ -26,11 +29,17 @@ pub type Cluster {
   pub readonly submitted: Corrections = BitSet.new(),
   // In the order they were issued.
   pub readonly sheets: List<Sheet> = [],
+  // Each office's latest beginning, and each sheet's. `records_beginnings` ties them to the run.
+  latest_beginnings: ProofOnly<List<Beginning>>,
+  sheet_beginnings: ProofOnly<List<Beginning>> = proof_only([]),
 }
   // Of any two issued sheets, one contains every correction on the other.
   claim every a in @sheets {
     every b in @sheets { nest(a.corrections, b.corrections) }
   }
+  // A sheet includes all that its office held or owed when it began.
+  claim @sheet_beginnings.size == @sheets.size
+    and every index, sheet in @sheets { covers(sheet.corrections, @sheet_beginnings[index]) }
   // A sheet contains nothing that nobody submitted.
   claim every sheet in @sheets { contains(@submitted, sheet.corrections) }
   // A majority have accepted each sheet's exact set.
@@ -46,6 +55,39 @@ pub type Cluster {
   claim every _, envelope in @in_flight {
     is_true(@offices, envelope) and is_known(@submitted, envelope)
   }
+  claim @latest_beginnings.size == @offices.size and every id, member in @offices {
+    if member.attempt is some(attempt) { covers(attempt.proposal, @latest_beginnings[id]) }
+  }
+
+spec fn covers(set: Corrections, beginning: Beginning) -> Bool {
+  contains(set, beginning.held) and contains(set, beginning.owed)
+}
+
+spec fn beginning_of(member: Office) -> Beginning {
+  Beginning { held: member.held, owed: member.owed }
+}
+
+// Over one event, an office's beginning is recorded just when it begins a sheet, and a new sheet
+// gets the one that its office had.
+spec fn Cluster.records_beginnings(self, earlier: Cluster) -> Bool {
+  if not earlier.sheets.is_prefix_of(@sheets) or earlier.offices.size != @offices.size {
+    return false
+  }
+
+  new_sheets = @sheets[earlier.sheets.size..]
+
+  earlier.sheet_beginnings.is_prefix_of(@sheet_beginnings)
+    and (every index in earlier.sheets.size..@sheets.size {
+      earlier.latest_beginnings.get(@sheets[index].issuer) == @sheet_beginnings[index]
+    })
+    and every id, member in @offices {
+      if member.has_just_begun(earlier.offices[id], new_sheets.any(sheet => sheet.issuer == id)) {
+        @latest_beginnings[id] == beginning_of(member)
+      } else {
+        @latest_beginnings[id] == earlier.latest_beginnings[id]
+      }
+    }
+}
 
 spec fn has_majority(offices: [Office], sheet: Sheet) -> Bool {
   2 * sheet.answers.count(answer => answer is :accepted) > offices.size
@@ -116,7 +158,8 @@ pub fn Cluster.new(office_count: OfficeCount) -> Cluster {
   claim result.offices.size == office_count and result.sheets.is_empty()
   claim every c: Int { not result.submitted.has(c) }
 
-  Cluster { offices: List.filled_by(office_count, id => Office(id, office_count)) }
+  offices = List.filled_by(office_count, id => Office(id, office_count))
+  Cluster { latest_beginnings: proof_only(offices.map(member => beginning_of(member))), offices }
 }
 
 // The event has to name an office that exists, or a message that's in flight.
@@ -132,6 +175,7 @@ pub fn Cluster.apply(edit self, event: Event) {
 
   // A new sheet is exactly what its office was proposing.
   claim every sheet in @sheets[(old @sheets).size..] { is_proposed(old @offices, sheet) }
+  claim @records_beginnings(old self)
 
   match event {
     :submit(at, correction) => if @offices[at].is_up {
@@ -160,6 +204,7 @@ fn Cluster.step(edit self, at: OfficeId, input: Input) {
 
   claim @sheets.size >= (old @sheets).size
   claim every sheet in @sheets[(old @sheets).size..] { is_proposed(old @offices, sheet) }
+  claim @records_beginnings(old self)
 
   spec before = @offices
   output = @offices[at].handle(input)
@@ -176,7 +221,16 @@ fn Cluster.step(edit self, at: OfficeId, input: Input) {
     }
 
     @sheets.push(sheet)
+    @sheet_beginnings = proof_only(@sheet_beginnings + [@latest_beginnings[at]])
   }
+
+  @latest_beginnings = proof_only(
+    if @offices[at].has_just_begun(before[at], output.sheet is not none) {
+      @latest_beginnings.with_item_at(at, beginning_of(@offices[at]))
+    } else {
+      @latest_beginnings
+    }
+  )
 
   for envelope in output.sends { @post(envelope) }
 }
