@@ -19,7 +19,11 @@ pub type Event =
   | restart(OfficeId)
 
 // How things stood when an office began a sheet.
-pub data Beginning { held: Corrections, owed: Corrections }
+data Beginning {
+  held: Corrections,
+  owed: Corrections,
+  sheet_count: Size,  // How many sheets had been issued, by all the offices.
+}
 
 pub type Cluster {
   pub readonly offices: List<Office>,
@@ -40,6 +44,13 @@ pub type Cluster {
   // A sheet includes all that its office held or owed when it began.
   claim @sheet_beginnings.size == @sheets.size
     and every index, sheet in @sheets { covers(sheet.corrections, @sheet_beginnings[index]) }
+  // A sheet contains every sheet that had been issued when it began.
+  claim every index, sheet in @sheets {
+    issued_before = @sheet_beginnings[index].sheet_count
+    issued_before <= index and every at, earlier in @sheets {
+      if at < issued_before { contains(sheet.corrections, earlier.corrections) }
+    }
+  }
   // A sheet contains nothing that nobody submitted.
   claim every sheet in @sheets { contains(@submitted, sheet.corrections) }
   // A majority have accepted each sheet's exact set.
@@ -56,15 +67,24 @@ pub type Cluster {
     is_true(@offices, envelope) and is_known(@submitted, envelope)
   }
   claim @latest_beginnings.size == @offices.size and every id, member in @offices {
-    if member.attempt is some(attempt) { covers(attempt.proposal, @latest_beginnings[id]) }
+    beginning = @latest_beginnings[id]
+    beginning.sheet_count <= @sheets.size
+      and if member.attempt is some(attempt) {
+        covers(attempt.proposal, beginning) and every voter, answer in attempt.answers {
+          if answer is :accepted { vouches(@sheets, beginning, voter, attempt.proposal) }
+        }
+      }
+  }
+  claim every _, envelope in @in_flight {
+    is_vouched(@offices, @sheets, @latest_beginnings, envelope)
   }
 
 spec fn covers(set: Corrections, beginning: Beginning) -> Bool {
   contains(set, beginning.held) and contains(set, beginning.owed)
 }
 
-spec fn beginning_of(member: Office) -> Beginning {
-  Beginning { held: member.held, owed: member.owed }
+spec fn beginning_of(member: Office, sheet_count: Size) -> Beginning {
+  Beginning { held: member.held, owed: member.owed, sheet_count }
 }
 
 // Over one event, an office's beginning is recorded just when it begins a sheet, and a new sheet
@@ -82,7 +102,7 @@ spec fn Cluster.records_beginnings(self, earlier: Cluster) -> Bool {
     })
     and every id, member in @offices {
       if member.has_just_begun(earlier.offices[id], new_sheets.any(sheet => sheet.issuer == id)) {
-        @latest_beginnings[id] == beginning_of(member)
+        @latest_beginnings[id] == beginning_of(member, @sheets.size)
       } else {
         @latest_beginnings[id] == earlier.latest_beginnings[id]
       }
@@ -123,6 +143,32 @@ spec fn is_true(offices: [Office], envelope: Envelope) -> Bool {
   }
 }
 
+// Whether `set` contains each sheet that `voter` accepted, of those issued before `beginning`.
+spec fn vouches(sheets: [Sheet], beginning: Beginning, voter: Int, set: Corrections) -> Bool {
+  every at, earlier in sheets {
+    if at < beginning.sheet_count and earlier.answers.get(voter) == :accepted {
+      contains(set, earlier.corrections)
+    }
+  }
+}
+
+// An acceptance of a current proposal was sent after that attempt began, so its sender vouches for
+// it.
+spec fn is_vouched(
+  offices: [Office],
+  sheets: [Sheet],
+  beginnings: [Beginning],
+  envelope: Envelope,
+) -> Bool {
+  if envelope.to >= offices.size or envelope.to >= beginnings.size { return false }
+  proposer = offices[envelope.to]
+  if envelope.message is :accept(round)
+      and round == proposer.round
+      and proposer.attempt is some(attempt) {
+    vouches(sheets, beginnings[envelope.to], envelope.from, attempt.proposal)
+  }
+}
+
 spec fn is_known(submitted: Corrections, envelope: Envelope) -> Bool {
   if envelope.message is :propose(_, set) | :refuse(_, set) { contains(submitted, set) }
 }
@@ -142,6 +188,44 @@ proof fn majorities_nest(offices: [Office], a: Sheet, b: Sheet) {
   prove offices[voter].accepted.has(a.corrections) and offices[voter].accepted.has(b.corrections)
 }
 
+// An office holds each sheet that it accepted, and accepts only a set that has all that it holds.
+proof fn sender_vouches(
+  offices: [Office],
+  sheets: [Sheet],
+  beginnings: [Beginning],
+  sent: Envelope,
+  input: Input,
+) {
+  require beginnings.size == offices.size, every sheet in sheets { has_majority(offices, sheet) }
+  require is_true(offices, sent), offices[sent.from].may_send(sent, input)
+  require if input is :receive(from, message) {
+    is_true(offices, Envelope { from, to: sent.from, message })
+  }
+
+  claim is_vouched(offices, sheets, beginnings, sent)
+
+  prove vouches(sheets, beginnings[sent.to], sent.from, offices[sent.from].held)
+}
+
+// Two majorities share an office, and that one vouches for the later sheet.
+proof fn later_contains_earlier(
+  offices: [Office],
+  sheets: [Sheet],
+  at: Int,
+  later: Sheet,
+  beginning: Beginning,
+) {
+  require 0 <= at < sheets.size, has_majority(offices, sheets[at]), has_majority(offices, later)
+  require every voter, answer in later.answers {
+    if answer is :accepted { vouches(sheets, beginning, voter, later.corrections) }
+  }
+
+  claim if at < beginning.sheet_count { contains(later.corrections, sheets[at].corrections) }
+
+  voter = shared_voter(sheets[at].answers, later.answers)
+  prove vouches(sheets, beginning, voter, later.corrections)
+}
+
 // Returns an office that accepted both times, if there are so many acceptances that one must have.
 spec fn shared_voter(a: [Answer], b: [Answer]) -> Int {
   claim if a.size == b.size
@@ -159,7 +243,7 @@ pub fn Cluster.new(office_count: OfficeCount) -> Cluster {
   claim every c: Int { not result.submitted.has(c) }
 
   offices = List.filled_by(office_count, id => Office(id, office_count))
-  Cluster { latest_beginnings: proof_only(offices.map(member => beginning_of(member))), offices }
+  Cluster { latest_beginnings: proof_only(offices.map(member => beginning_of(member, 0))), offices }
 }
 
 // The event has to name an office that exists, or a message that's in flight.
@@ -199,6 +283,7 @@ fn Cluster.step(edit self, at: OfficeId, input: Input) {
     :submit(correction) => @submitted.has(correction)
     :receive(from, message) => is_true(@offices, Envelope { from, to: at, message })
       and is_known(@submitted, Envelope { from, to: at, message })
+      and is_vouched(@offices, @sheets, @latest_beginnings, Envelope { from, to: at, message })
     :timeout | :crash | :restart => true
   }
 
@@ -213,11 +298,21 @@ fn Cluster.step(edit self, at: OfficeId, input: Input) {
   prove every member in @offices { has_true_votes(@offices, member) }
   prove every _, envelope in @in_flight { is_true(@offices, envelope) }
   prove every envelope in output.sends { is_true(@offices, envelope) }
+  prove contains(@submitted, @offices[at].owed)
+  prove contains(@submitted, @offices[at].held)
   prove every envelope in output.sends { is_known(@submitted, envelope) }
   if output.sheet is some(sheet) {
     prove has_majority(@offices, sheet)
     prove every other in @sheets { nest(sheet.corrections, other.corrections) } by {
       majorities_nest(@offices, sheet, other)
+    }
+
+    prove every index, earlier in @sheets {
+      if index < @latest_beginnings[at].sheet_count {
+        contains(sheet.corrections, earlier.corrections)
+      }
+    } by {
+      later_contains_earlier(@offices, @sheets, index, sheet, @latest_beginnings[at])
     }
 
     @sheets.push(sheet)
@@ -226,17 +321,28 @@ fn Cluster.step(edit self, at: OfficeId, input: Input) {
 
   @latest_beginnings = proof_only(
     if @offices[at].has_just_begun(before[at], output.sheet is not none) {
-      @latest_beginnings.with_item_at(at, beginning_of(@offices[at]))
+      @latest_beginnings.with_item_at(at, beginning_of(@offices[at], @sheets.size))
     } else {
       @latest_beginnings
     }
   )
+
+  prove every _, envelope in @in_flight {
+    is_vouched(@offices, @sheets, @latest_beginnings, envelope)
+  }
+
+  prove every envelope in output.sends {
+    is_vouched(@offices, @sheets, @latest_beginnings, envelope)
+  } by {
+    sender_vouches(@offices, @sheets, @latest_beginnings, envelope, input)
+  }
 
   for envelope in output.sends { @post(envelope) }
 }
 
 fn Cluster.post(edit self, envelope: Envelope) {
   proved require is_true(@offices, envelope) and is_known(@submitted, envelope)
+  proved require is_vouched(@offices, @sheets, @latest_beginnings, envelope)
 
   @in_flight[@next_message] = envelope
   @next_message += 1

@@ -92,18 +92,17 @@ fn Observer.settle(edit self) {
   }
 }
 
-type Few = Size where 1 <= it <= 5
-
-test "every rule holds, in whatever order things happen" (office_count: Few, seed: u32) {
-  var observer = Observer(office_count), rng = random.new(seed)
-  for _ in 0..400 {
-    at = rng.below(office_count)
+// Applies random events, most of which deliver a message.
+fn Observer.stir(edit self, event_count: Size, seed: u32) {
+  var rng = random.new(seed)
+  for _ in 0..event_count {
+    at = rng.below(@taken.size)
     roll = rng.below(100)
-    if roll < 84 and rng.choice(observer.cluster.in_flight.keys()) is some(id) {
-      if roll < 78 { observer.apply(:deliver(id)) }
-      if roll > 10 { observer.apply(:discard(id)) }
+    if roll < 84 and rng.choice(@cluster.in_flight.keys()) is some(id) {
+      if roll < 78 { @apply(:deliver(id)) }
+      if roll > 10 { @apply(:discard(id)) }
     } else {
-      observer.apply(match rng.below(8) {
+      @apply(match rng.below(8) {
         0 => :crash(at)
         1..=3 => :restart(at)
         4 => :timeout(at)
@@ -111,7 +110,20 @@ test "every rule holds, in whatever order things happen" (office_count: Few, see
       })
     }
   }
+}
 
+type Few = Size where 1 <= it <= 5
+
+test "every rule holds, in whatever order things happen" (office_count: Few, seed: u32) {
+  var observer = Observer(office_count)
+  observer.stir(400, seed)
+  observer.settle()
+}
+
+test "every rule holds among more offices" {
+  var observer = Observer(each(6, 7, 9))
+  observer.stir(3000, 1)
+  expect observer.sheets.size >= 5
   observer.settle()
 }
 
@@ -136,4 +148,17 @@ test "a slow answer makes the smaller sheet come out later, and they still nest"
 
   observer.pass(1, 0)
   expect observer.cluster.sheets.map(sheet => sheet.corrections.list()) == [[10, 20], [10]]
+}
+
+test "a sheet begun after another was issued contains it, though its office never heard of it" {
+  var observer = Observer(3)
+  observer.apply(:submit(0, 10))
+  for (from, to) in [(0, 0), (0, 0), (0, 1), (1, 0)] { observer.pass(from, to) }
+  for event in [Event.crash(0), :crash(1), :restart(1), :submit(2, 20)] { observer.apply(event) }
+
+  for _ in 0..2 {
+    for (from, to) in [(2, 2), (2, 2), (2, 1), (1, 2)] { observer.pass(from, to) }
+  }
+
+  expect observer.cluster.sheets.map(sheet => sheet.corrections.list()) == [[10], [10, 20]]
 }

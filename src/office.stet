@@ -139,6 +139,7 @@ pub spec fn Office.may_send(self, envelope: Envelope, input: Input) -> Bool {
       and envelope.to == from
       and round == asked
       and @accepted.has(proposal)
+      and contains(proposal, @held)
     :refuse(_, lacking) =>
       input is :receive(from, _) and envelope.to == from and contains(@held, lacking)
   }
