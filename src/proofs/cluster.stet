@@ -1,0 +1,113 @@
+// What stays true of votes and messages, and why a cluster's rules follow from that.
+part of cluster
+
+spec fn has_true_votes(offices: [Office], proposer: Office) -> Bool {
+  if proposer.attempt is some(attempt) { have_accepted(offices, attempt.answers, attempt.proposal) }
+}
+
+// A message about a proposer's current round is about its current proposal, however old it is.
+spec fn is_true(offices: [Office], envelope: Envelope) -> Bool {
+  if envelope.from >= offices.size or envelope.to >= offices.size { return false }
+  sender = offices[envelope.from]
+  recipient = offices[envelope.to]
+  match envelope.message {
+    :propose(round, proposal) => round <= sender.round
+      and if round == sender.round and sender.attempt is some(attempt) {
+        attempt.proposal == proposal
+      }
+    :accept(round) => round <= recipient.round
+      and if round == recipient.round and recipient.attempt is some(attempt) {
+        sender.accepted.has(attempt.proposal)
+      }
+    :refuse(_, _) => true
+  }
+}
+
+// Whether `set` contains each sheet that `voter` accepted, of those issued before `beginning`.
+spec fn vouches(sheets: [Sheet], beginning: Beginning, voter: Int, set: Corrections) -> Bool {
+  every at, earlier in sheets {
+    if at < beginning.sheet_count and earlier.answers.get(voter) == :accepted {
+      contains(set, earlier.corrections)
+    }
+  }
+}
+
+// An acceptance of a current proposal was sent after that attempt began, so its sender vouches for
+// it.
+spec fn is_vouched(
+  offices: [Office],
+  sheets: [Sheet],
+  beginnings: [Beginning],
+  envelope: Envelope,
+) -> Bool {
+  if envelope.to >= offices.size or envelope.to >= beginnings.size { return false }
+  proposer = offices[envelope.to]
+  if envelope.message is :accept(round)
+      and round == proposer.round
+      and proposer.attempt is some(attempt) {
+    vouches(sheets, beginnings[envelope.to], envelope.from, attempt.proposal)
+  }
+}
+
+spec fn is_known(submitted: Corrections, envelope: Envelope) -> Bool {
+  if envelope.message is :propose(_, set) | :refuse(_, set) { contains(submitted, set) }
+}
+
+// Two majorities share an office, and the sets that one office accepts nest.
+proof fn majorities_nest(offices: [Office], a: Sheet, b: Sheet) {
+  require has_majority(offices, a), has_majority(offices, b)
+  claim nest(a.corrections, b.corrections)
+
+  voter = shared_voter(a.answers, b.answers)
+  prove offices[voter].accepted.has(a.corrections) and offices[voter].accepted.has(b.corrections)
+}
+
+// An office holds each sheet that it accepted, and accepts only a set that has all that it holds.
+proof fn sender_vouches(
+  offices: [Office],
+  sheets: [Sheet],
+  beginnings: [Beginning],
+  sent: Envelope,
+  input: Input,
+) {
+  require beginnings.size == offices.size, every sheet in sheets { has_majority(offices, sheet) }
+  require is_true(offices, sent), offices[sent.from].may_send(sent, input)
+  require if input is :receive(from, message) {
+    is_true(offices, Envelope { from, to: sent.from, message })
+  }
+
+  claim is_vouched(offices, sheets, beginnings, sent)
+
+  prove vouches(sheets, beginnings[sent.to], sent.from, offices[sent.from].held)
+}
+
+// Two majorities share an office, and that one vouches for the later sheet.
+proof fn later_contains_earlier(
+  offices: [Office],
+  sheets: [Sheet],
+  at: Int,
+  later: Sheet,
+  beginning: Beginning,
+) {
+  require 0 <= at < sheets.size, has_majority(offices, sheets[at]), has_majority(offices, later)
+  require every voter, answer in later.answers {
+    if answer is :accepted { vouches(sheets, beginning, voter, later.corrections) }
+  }
+
+  claim if at < beginning.sheet_count { contains(later.corrections, sheets[at].corrections) }
+
+  voter = shared_voter(sheets[at].answers, later.answers)
+  prove vouches(sheets, beginning, voter, later.corrections)
+}
+
+// Returns an office that accepted both times, if there are so many acceptances that one must have.
+spec fn shared_voter(a: [Answer], b: [Answer]) -> Int {
+  claim if a.size == b.size
+      and a.count(answer => answer is :accepted) + b.count(answer => answer is :accepted) > a.size {
+    0 <= result < a.size and a[result] is :accepted and b[result] is :accepted
+  }
+
+  last = a.size - 1
+  if last < 0 or a.size != b.size or (a[last] is :accepted and b[last] is :accepted) { return last }
+  shared_voter(a[..last], b[..last])
+}
