@@ -57,6 +57,12 @@ pub type Cluster {
   claim every sheet in @sheets { contains(@submitted, sheet.corrections) }
   // A majority have accepted each sheet's exact set.
   claim every sheet in @sheets { has_majority(@offices, sheet) }
+  // No correction that was taken is ever lost: it's on a sheet, or an office still owes it.
+  claim every c: Int {
+    if @submitted.has(c) { is_issued(@sheets, c) or is_owed(@offices, c) }
+  }
+  // An office that's up and owes a correction is at work on a sheet.
+  claim every member in @offices { member.works_when_due() }
   // The rest is what keeps those true.
   claim every id, member in @offices {
     member.id == id
@@ -80,6 +86,14 @@ pub type Cluster {
   claim every _, envelope in @in_flight {
     is_vouched(@offices, @sheets, @latest_beginnings, envelope)
   }
+
+pub spec fn is_issued(sheets: [Sheet], c: Int) -> Bool {
+  any sheet in sheets { sheet.corrections.has(c) }
+}
+
+spec fn is_owed(offices: [Office], c: Int) -> Bool {
+  any member in offices { member.owed.has(c) }
+}
 
 spec fn covers(set: Corrections, beginning: Beginning) -> Bool {
   contains(set, beginning.held) and contains(set, beginning.owed)
@@ -132,6 +146,7 @@ spec fn is_proposed(offices: [Office], sheet: Sheet) -> Bool {
 pub fn Cluster.new(office_count: OfficeCount) -> Cluster {
   claim result.offices.size == office_count and result.sheets.is_empty()
   claim every c: Int { not result.submitted.has(c) }
+  claim every member in result.offices { member.is_up and member.attempt is none }
 
   offices = List.filled_by(office_count, id => Office(id, office_count))
   Cluster { latest_beginnings: proof_only(offices.map(member => beginning_of(member, 0))), offices }
@@ -139,13 +154,22 @@ pub fn Cluster.new(office_count: OfficeCount) -> Cluster {
 
 // The event has to name an office that exists, or a message that's in flight.
 pub fn Cluster.apply(edit self, event: Event) {
-  // Only a submission adds to `submitted`, and no sheet is ever changed or withdrawn.
+  // `submitted` gains just what's submitted to an office that's up.
   claim every c: Int {
-    if @submitted.has(c) {
-      (old @submitted).has(c) or (event is :submit(_, given) and given == c)
+    is_taken = event is :submit(at, given) and given == c and (old @offices)[at].is_up
+    @submitted.has(c) == ((old @submitted).has(c) or is_taken)
+  }
+
+  // An office is down from its crash until its restart.
+  claim @offices.size == (old @offices).size and every id, member in @offices {
+    member.is_up == match event {
+      :crash(at) if at == id => false
+      :restart(at) if at == id => true
+      else => (old @offices)[id].is_up
     }
   }
 
+  // No sheet is ever changed or withdrawn.
   claim (old @sheets).is_prefix_of(@sheets)
 
   // A new sheet is exactly what its office was proposing.
@@ -153,10 +177,7 @@ pub fn Cluster.apply(edit self, event: Event) {
   claim @records_beginnings(old self)
 
   match event {
-    :submit(at, correction) => if @offices[at].is_up {
-      @submitted.add(correction)
-      @step(at, :submit(correction))
-    }
+    :submit(at, correction) => if @offices[at].is_up { @step(at, :submit(correction)) }
     :deliver(id) => {
       envelope = @in_flight.get(id) else panic("the message isn't in flight")
       @step(envelope.to, :receive(envelope.from, envelope.message))
@@ -171,27 +192,40 @@ pub fn Cluster.apply(edit self, event: Event) {
 fn Cluster.step(edit self, at: OfficeId, input: Input) {
   require at < @offices.size
   proved require match input {
-    :submit(correction) => @submitted.has(correction)
+    :submit(_) => @offices[at].is_up
     :receive(from, message) => is_true(@offices, Envelope { from, to: at, message })
       and is_known(@submitted, Envelope { from, to: at, message })
       and is_vouched(@offices, @sheets, @latest_beginnings, Envelope { from, to: at, message })
     :timeout | :crash | :restart => true
   }
 
+  claim every c: Int {
+    @submitted.has(c) == ((old @submitted).has(c) or (input is :submit(given) and given == c))
+  }
+
+  claim @offices.size == (old @offices).size
+    and every id, member in @offices { id == at or identical(member, (old @offices)[id]) }
+  claim @offices[at].is_up
+    == (input is :restart or ((old @offices)[at].is_up and input is not :crash))
   claim @sheets.size >= (old @sheets).size
   claim every sheet in @sheets[(old @sheets).size..] { is_proposed(old @offices, sheet) }
   claim @records_beginnings(old self)
 
   spec before = @offices
+  if input is :submit(correction) { @submitted.add(correction) }
   output = @offices[at].handle(input)
   prove every id, member in @offices { member.follows(before[id]) }
   prove every sheet in @sheets { has_majority(@offices, sheet) }
+  prove has_true_votes(@offices, @offices[at])
   prove every member in @offices { has_true_votes(@offices, member) }
   prove every _, envelope in @in_flight { is_true(@offices, envelope) }
   prove every envelope in output.sends { is_true(@offices, envelope) }
   prove contains(@submitted, @offices[at].owed)
   prove contains(@submitted, @offices[at].held)
-  prove every envelope in output.sends { is_known(@submitted, envelope) }
+  prove every envelope in output.sends { is_known(@submitted, envelope) } by {
+    sends_what_it_holds(@submitted, @offices[at], envelope, input)
+  }
+
   if output.sheet is some(sheet) {
     prove has_majority(@offices, sheet)
     prove every other in @sheets { nest(sheet.corrections, other.corrections) } by {

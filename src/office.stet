@@ -147,6 +147,7 @@ pub spec fn Office.may_send(self, envelope: Envelope, input: Input) -> Bool {
 
 pub fn Office.handle(edit self, input: Input) -> Output {
   claim @follows(old self)
+  claim @is_up == (input is :restart or (old @is_up and input is not :crash))
   claim every envelope in result.sends { @may_send(envelope, input) }
 
   // `accepted` records only a proposal that the office has answered with an acceptance.

@@ -50,7 +50,9 @@ spec fn is_vouched(
 }
 
 spec fn is_known(submitted: Corrections, envelope: Envelope) -> Bool {
-  if envelope.message is :propose(_, set) | :refuse(_, set) { contains(submitted, set) }
+  every c: Int {
+    if envelope.message.carries(c) { submitted.has(c) }
+  }
 }
 
 // Two majorities share an office, and the sets that one office accepts nest.
@@ -60,6 +62,17 @@ proof fn majorities_nest(offices: [Office], a: Sheet, b: Sheet) {
 
   voter = shared_voter(a.answers, b.answers)
   prove offices[voter].accepted.has(a.corrections) and offices[voter].accepted.has(b.corrections)
+}
+
+proof fn sends_what_it_holds(submitted: Corrections, sender: Office, sent: Envelope, input: Input) {
+  require sender.may_send(sent, input), contains(submitted, sender.held)
+  claim is_known(submitted, sent)
+
+  match sent.message {
+    :propose(_, proposal) => prove contains(sender.held, proposal)
+    :refuse(_, lacking) => prove contains(sender.held, lacking)
+    :accept(_) => {}
+  }
 }
 
 // An office holds each sheet that it accepted, and accepts only a set that has all that it holds.
