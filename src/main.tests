@@ -123,6 +123,57 @@ test "the printed chain adds up, and loses no correction that was taken" (
   })
 }
 
+fn number(digits: Str) -> Int { digits.trim_prefix("#").to_int() else panic("not a number") }
+
+// Reads numbers that are written as "#1-4 #7".
+fn expand(runs: Str) -> List<Int> {
+  var numbers = List<Int>()
+  for run in runs.words() {
+    (first, last) = run.cut('-')
+    for n in number(first)..=number(last else first) { numbers.push(n) }
+  }
+
+  numbers
+}
+
+test "the printed chain has just the timeline's sheets, in the words that were submitted" (
+  offices: Few,
+  seed: u32,
+) with scenarios {
+  with_tool(() => {
+    stdout = run_command("random --offices {offices} --seed {seed} --loss 30 --span 400").stdout
+
+    // Each sheet's office and time, and its corrections.
+    var in_timeline = List<(Text, List<Int>)>(), in_chain = List<(Text, List<Int>)>()
+    var submitted = List<Text>(), listed = List<Text>()
+    for line in stdout.lines() {
+      words = line.words().list()
+      if line.cut_text(" submits ").1 is some(label) {
+        submitted.push(label)
+      } else if line.cut_text(" issues a sheet with ").1 is some(runs) {
+        in_timeline.push(("{words[2]} at {words[0]}", expand(runs)))
+      }
+    }
+
+    for paragraph in stdout.split_text("\n\n") {
+      for line in paragraph.lines() {
+        if line.strip_prefix("  + ") is some(label) { listed.push(label) }
+      }
+
+      so_far = listed.map(label => number(label.cut(' ').0)).sorted()
+      for line in paragraph.lines() {
+        if line.strip_prefix("  issued by ") is some(note) {
+          in_chain.push((note.cut_text(" ms ").0, so_far))
+        }
+      }
+    }
+
+    expect in_chain.sorted() == in_timeline.sorted()
+    expect listed.sorted() == submitted.sorted()
+    expect submitted.size + stdout.count(" turns away ") == 10
+  })
+}
+
 test "the timeline shows events, and messages if they're asked for" with scenarios {
   input = """
     offices Leeds Lyon
