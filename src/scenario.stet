@@ -12,3 +12,29 @@ pub data Scenario {
   corrections: List<Text>,  // Each correction's wording.
   steps: List<Step>,
 } where offices.size >= 1
+
+// Steps for one time stay in the order they were given.
+pub fn Scenario.steps_by_time(self) -> List<Step> {
+  claim result.sorted((a, b) => a.time < b.time)
+  claim keeps_ties(result, @steps, (a, b) => a.time < b.time)
+
+  @steps.sorted_by(step => step.time)
+}
+
+// Whether an office is up after these steps, which are in the order that they happen.
+pub spec fn is_up_after(steps: [Step], at: Int) -> Bool {
+  last = steps.last() else return true
+  match last.action {
+    :crash if last.office == at => false
+    :restart if last.office == at => true
+    else => is_up_after(steps[..steps.size - 1], at)
+  }
+}
+
+// Whether the step at `index` submits `c` to an office that's up.
+pub spec fn is_taken(steps: [Step], index: Int, c: Int) -> Bool {
+  steps.get(index) is some(step)
+    and step.action is :submit(given)
+    and given == c
+    and is_up_after(steps[..index], step.office)
+}

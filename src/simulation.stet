@@ -3,7 +3,7 @@
 import random
 import ./cluster { Cluster, Event, MessageId }
 import ./office { Correction, Envelope, OfficeId, Round, Sheet }
-import ./scenario { Scenario, Step }
+import ./scenario { Scenario, Step, Time, is_taken, is_up_after }
 
 // At 100, a run would never end.
 pub type Percent = Int where 0 <= it <= 99
@@ -24,7 +24,7 @@ pub data Outcome {
 }
 
 data Timer { office: OfficeId, round: Round }
-type Task = play(Step) | arrive(MessageId) | expire(Timer)
+type Task = arrive(MessageId) | expire(Timer)
 
 // `order` settles ties, so that tasks for one time run in the order they were scheduled.
 data Scheduled { time: Int, order: Int, task: Task }
@@ -44,6 +44,16 @@ type Simulation {
   issue_times: List<Int> = [],
 }
 
+// The cluster has taken just what these steps submit to offices that are up, and has just those
+// offices down that they leave down.
+spec fn has_played(cluster: Cluster, steps: [Step], count: Int) -> Bool {
+  0 <= count <= steps.size
+    and (every c: Int {
+      cluster.submitted.has(c) == any index in 0..count { is_taken(steps, index, c) }
+    })
+    and every id, member in cluster.offices { member.is_up == is_up_after(steps[..count], id) }
+}
+
 // Runs until nothing more can happen, and tells `observe` of each happening and its time.
 pub fn run(
   scenario: Scenario,
@@ -51,29 +61,81 @@ pub fn run(
   seed: Int,
   observe: fn(Int, Happening),
 ) -> Outcome {
+  claim has_played(result.cluster, scenario.steps_by_time(), scenario.steps.size)
+  claim result.cluster.offices.size == scenario.offices.size
+  claim result.issue_times.size == result.cluster.sheets.size
+
+  // A sheet has only corrections that the scenario submits.
+  claim every sheet in result.cluster.sheets {
+    every c: Correction {
+      if sheet.corrections.has(c) {
+        any step in scenario.steps { step.action == :submit(c) }
+      }
+    }
+  }
+
   var simulation = Simulation {
     cluster: Cluster(scenario.offices.size),
     network,
     rng: random.new(seed),
   }
 
-  for step in scenario.steps { simulation.schedule(step.time, :play(step)) }
+  steps = scenario.steps_by_time()
+  for done, step in steps {
+    invariant has_played(simulation.cluster, steps, done)
+    invariant simulation.cluster.offices.size == scenario.offices.size
+    invariant simulation.issue_times.size == simulation.cluster.sheets.size
 
-  while simulation.agenda.pop(is_sooner) is some(next) {
-    simulation.now = next.time
-    match next.task {
-      :play(step) => observe(next.time, simulation.play(step))
-      :arrive(id) => observe(next.time, simulation.arrive(id))
-      :expire(timer) => simulation.expire(timer)
-    }
-
-    for sheet in simulation.cluster.sheets[simulation.issue_times.size..] {
-      simulation.issue_times.push(next.time)
-      observe(next.time, :issued(sheet))
-    }
+    simulation.run_tasks(step.time, observe)
+    happening = simulation.play(step)
+    observe(step.time, happening)
+    simulation.note_sheets(observe)
   }
 
+  simulation.run_tasks(none, observe)
   Outcome { cluster: take simulation.cluster, issue_times: take simulation.issue_times }
+}
+
+// Nothing has been submitted since `earlier`, and no office has crashed or restarted.
+spec fn is_undisturbed(cluster: Cluster, earlier: Cluster) -> Bool {
+  (every c: Int { cluster.submitted.has(c) == earlier.submitted.has(c) })
+    and cluster.offices.size == earlier.offices.size
+    and every id, member in cluster.offices { member.is_up == earlier.offices[id].is_up }
+}
+
+// Runs the tasks that are due before `end`, or all of them if there's no end.
+fn Simulation.run_tasks(edit self, end: Time?, observe: fn(Int, Happening)) {
+  proved require @issue_times.size == @cluster.sheets.size
+  claim @issue_times.size == @cluster.sheets.size
+  claim is_undisturbed(@cluster, old @cluster)
+
+  while @next_task(end) is some(next) {
+    invariant @issue_times.size == @cluster.sheets.size
+    invariant is_undisturbed(@cluster, old @cluster)
+
+    @now = next.time
+    match next.task {
+      :arrive(id) => observe(next.time, @arrive(id))
+      :expire(timer) => @expire(timer)
+    }
+
+    @note_sheets(observe)
+  }
+}
+
+fn Simulation.next_task(edit self, end: Time?) -> Scheduled? {
+  if end is some(time) and (try @agenda.peek()).time >= time { return none }
+  @agenda.pop(is_sooner)
+}
+
+// Gives each new sheet its time, and tells `observe` of it.
+fn Simulation.note_sheets(edit self, observe: fn(Int, Happening)) {
+  claim @issue_times.size == @cluster.sheets.size
+
+  for sheet in @cluster.sheets[@issue_times.size..] {
+    @issue_times.push(@now)
+    observe(@now, :issued(sheet))
+  }
 }
 
 fn Simulation.schedule(edit self, wait: Int, task: Task) {
@@ -82,6 +144,7 @@ fn Simulation.schedule(edit self, wait: Int, task: Task) {
 }
 
 fn Simulation.play(edit self, step: Step) -> Happening {
+  @now = step.time
   at = step.office
   match step.action {
     :submit(correction) => {
@@ -99,6 +162,8 @@ fn Simulation.play(edit self, step: Step) -> Happening {
 }
 
 fn Simulation.arrive(edit self, id: MessageId) -> Happening {
+  claim is_undisturbed(@cluster, old @cluster)
+
   envelope = @envelope(id)
   if not @is_up(envelope.to) or @suffers(envelope, @network.loss) {
     @cluster.apply(:discard(id))
@@ -111,6 +176,8 @@ fn Simulation.arrive(edit self, id: MessageId) -> Happening {
 }
 
 fn Simulation.expire(edit self, timer: Timer) {
+  claim is_undisturbed(@cluster, old @cluster)
+
   owner = @cluster.offices[timer.office]
   attempt = owner.attempt else return
   if owner.round != timer.round { return }

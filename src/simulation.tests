@@ -44,6 +44,13 @@ test "a sheet waits out an outage, however long" {
     == [(Int(later) + 5, 0, [0])]
 }
 
+test "steps for one time run as written, and ahead of that time's messages" {
+  expect issues(3, [(5, 0, :crash), (5, 0, :submit(0)), (5, 0, :restart)]).is_empty()
+  expect issues(3, [(5, 0, :submit(0)), (5, 0, :crash), (5, 0, :restart)]) == [(7, 0, [0])]
+  expect issues(3, [(7, 0, :crash), (5, 0, :submit(0))]).is_empty()
+  expect issues(3, [(8, 0, :crash), (5, 0, :submit(0))]) == [(7, 0, [0])]
+}
+
 test "an office that's down turns a submission away" {
   var last: Happening? = none
   scenario = scenario_of(3, [(0, 1, :crash), (1, 1, :submit(4))])
