@@ -87,12 +87,37 @@ pub type Cluster {
     is_vouched(@offices, @sheets, @latest_beginnings, envelope)
   }
 
-pub spec fn is_issued(sheets: [Sheet], c: Int) -> Bool {
+spec fn is_issued(sheets: [Sheet], c: Int) -> Bool {
   any sheet in sheets { sheet.corrections.has(c) }
 }
 
 spec fn is_owed(offices: [Office], c: Int) -> Bool {
   any member in offices { member.owed.has(c) }
+}
+
+pub spec fn Cluster.has_issued(self, at: Int, c: Int) -> Bool {
+  any sheet in @sheets { sheet.issuer == at and sheet.corrections.has(c) }
+}
+
+pub spec fn Cluster.owes_or_has_issued(self, at: Int, c: Int) -> Bool {
+  0 <= at < @offices.size and (@offices[at].owed.has(c) or @has_issued(at, c))
+}
+
+pub spec fn Cluster.keeps_debts(self, earlier: Cluster) -> Bool {
+  every at in 0..earlier.offices.size {
+    every c: Int {
+      if earlier.owes_or_has_issued(at, c) { @owes_or_has_issued(at, c) }
+    }
+  }
+}
+
+// Whether `event` would be an input to the office `id`.
+pub spec fn Cluster.is_input_to(self, event: Event, id: Int) -> Bool {
+  match event {
+    :submit(at, _) | :timeout(at) | :crash(at) | :restart(at) => at == id
+    :deliver(message) => @in_flight.get(message) is some(envelope) and envelope.to == id
+    :discard(_) => false
+  }
 }
 
 spec fn covers(set: Corrections, beginning: Beginning) -> Bool {
@@ -160,6 +185,16 @@ pub fn Cluster.apply(edit self, event: Event) {
     @submitted.has(c) == ((old @submitted).has(c) or is_taken)
   }
 
+  // The office that takes a correction owes it until it has issued it.
+  claim if event is :submit(at, c) and (old @offices)[at].is_up { @offices[at].owed.has(c) }
+  claim @keeps_debts(old self)
+
+  // An event changes only its own office.
+  claim every id, member in @offices {
+    member.follows((old @offices)[id])
+      and ((old self).is_input_to(event, id) or identical(member, (old @offices)[id]))
+  }
+
   // An office is down from its crash until its restart.
   claim @offices.size == (old @offices).size and every id, member in @offices {
     member.is_up == match event {
@@ -207,6 +242,9 @@ fn Cluster.step(edit self, at: OfficeId, input: Input) {
     and every id, member in @offices { id == at or identical(member, (old @offices)[id]) }
   claim @offices[at].is_up
     == (input is :restart or ((old @offices)[at].is_up and input is not :crash))
+  claim @offices[at].follows((old @offices)[at])
+  claim if input is :submit(c) { @offices[at].owed.has(c) }
+  claim @keeps_debts(old self)
   claim @sheets.size >= (old @sheets).size
   claim every sheet in @sheets[(old @sheets).size..] { is_proposed(old @offices, sheet) }
   claim @records_beginnings(old self)

@@ -105,8 +105,13 @@ pub spec fn Office.has_just_begun(self, earlier: Office, has_issued: Bool) -> Bo
   @attempt is not none and (earlier.attempt is none or has_issued)
 }
 
+// An office is at work just when it's up and owes a correction, and doesn't wait once a majority
+// have answered.
 pub spec fn Office.works_when_due(self) -> Bool {
   (@attempt is not none) == (@is_up and not @owed.is_empty())
+    and if @attempt is some(attempt) {
+      2 * attempt.answers.count(answer => answer is not :waiting) <= @office_count
+    }
 }
 
 // An office forgets nothing, and never uses one round for two proposals.
@@ -117,7 +122,11 @@ pub spec fn Office.follows(self, earlier: Office) -> Bool {
     and contains(@held, earlier.held)
     and (every set in earlier.accepted { @accepted.has(set) })
     and if @round == earlier.round and @attempt is some(now) {
-      earlier.attempt is some(before) and now.proposal == before.proposal
+      earlier.attempt is some(before)
+        and now.proposal == before.proposal
+        and every peer, answer in now.answers {
+          if answer is :waiting { before.answers.get(peer) == :waiting }
+        }
     }
 }
 
@@ -180,7 +189,6 @@ pub fn Office.handle(edit self, input: Input) -> Output {
 
   claim if input is :submit(c) and old @is_up { @owed.has(c) }
 
-  // It's never idle while it's up and owes a correction, and never at work otherwise.
   claim if (old self).works_when_due() { @works_when_due() }
 
   // An attempt begins with all that the office holds or owes, and its proposal only grows.
@@ -189,6 +197,15 @@ pub fn Office.handle(edit self, input: Input) -> Output {
       contains(now.proposal, before.proposal)
     } else {
       contains(now.proposal, @held) and contains(now.proposal, @owed)
+    }
+  }
+
+  // In a new round or after a timeout, it asks every office that hasn't answered.
+  claim if @is_up and @attempt is some(now) and (input is :timeout or @round != old @round) {
+    every peer, answer in now.answers {
+      if answer is :waiting {
+        any envelope in result.sends { envelope.to == peer and envelope.message is :propose(_, _) }
+      }
     }
   }
 

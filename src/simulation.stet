@@ -1,8 +1,10 @@
 // Plays a scenario on a cluster, with a simulated clock and a network that delays, loses and
 // repeats messages. The same seed gives the same run.
+part proofs/simulation
+
 import random
 import ./cluster { Cluster, Event, MessageId }
-import ./office { Correction, Envelope, OfficeId, Round, Sheet }
+import ./office { Answer, Correction, Envelope, Office, OfficeId, Round, Sheet }
 import ./scenario { Scenario, Step, Time, is_taken, is_up_after }
 
 // At 100, a run would never end.
@@ -44,14 +46,18 @@ type Simulation {
   issue_times: List<Int> = [],
 }
 
-// The cluster has taken just what these steps submit to offices that are up, and has just those
-// offices down that they leave down.
+// The cluster has taken just what the first `count` steps submit to offices that are up, and has
+// just those offices down that they leave down.
 spec fn has_played(cluster: Cluster, steps: [Step], count: Int) -> Bool {
   0 <= count <= steps.size
     and (every c: Int {
       cluster.submitted.has(c) == any index in 0..count { is_taken(steps, index, c) }
     })
     and every id, member in cluster.offices { member.is_up == is_up_after(steps[..count], id) }
+}
+
+spec fn has_majority_up(cluster: Cluster) -> Bool {
+  2 * cluster.offices.count(member => member.is_up) > cluster.offices.size
 }
 
 // Runs until nothing more can happen, and tells `observe` of each happening and its time.
@@ -74,6 +80,17 @@ pub fn run(
     }
   }
 
+  // If a run ends with a majority up, each office that's up has issued all that it took.
+  claim if has_majority_up(result.cluster) {
+    every index, step in scenario.steps_by_time() {
+      if step.action is :submit(c)
+          and is_taken(scenario.steps_by_time(), index, c)
+          and is_up_after(scenario.steps_by_time(), step.office) {
+        result.cluster.has_issued(step.office, c)
+      }
+    }
+  }
+
   var simulation = Simulation {
     cluster: Cluster(scenario.offices.size),
     network,
@@ -85,32 +102,36 @@ pub fn run(
     invariant has_played(simulation.cluster, steps, done)
     invariant simulation.cluster.offices.size == scenario.offices.size
     invariant simulation.issue_times.size == simulation.cluster.sheets.size
+    invariant simulation.times_attempts(none)
+    invariant accounts_for(simulation.cluster, steps, done)
 
     simulation.run_tasks(step.time, observe)
+    spec earlier = simulation.cluster
     happening = simulation.play(step)
+    proof one_more_step(simulation.cluster, earlier, steps, done)
     observe(step.time, happening)
     simulation.note_sheets(observe)
   }
 
   simulation.run_tasks(none, observe)
-  Outcome { cluster: take simulation.cluster, issue_times: take simulation.issue_times }
-}
+  prove every id, member in simulation.cluster.offices {
+    if has_majority_up(simulation.cluster) and member.is_up { member.owed.is_empty() }
+  } by {
+    nothing_is_owed(simulation, id)
+  }
 
-// Nothing has been submitted since `earlier`, and no office has crashed or restarted.
-spec fn is_undisturbed(cluster: Cluster, earlier: Cluster) -> Bool {
-  (every c: Int { cluster.submitted.has(c) == earlier.submitted.has(c) })
-    and cluster.offices.size == earlier.offices.size
-    and every id, member in cluster.offices { member.is_up == earlier.offices[id].is_up }
+  Outcome { cluster: take simulation.cluster, issue_times: take simulation.issue_times }
 }
 
 // Runs the tasks that are due before `end`, or all of them if there's no end.
 fn Simulation.run_tasks(edit self, end: Time?, observe: fn(Int, Happening)) {
-  proved require @issue_times.size == @cluster.sheets.size
-  claim @issue_times.size == @cluster.sheets.size
+  proved require @issue_times.size == @cluster.sheets.size and @times_attempts(none)
+  claim @issue_times.size == @cluster.sheets.size and @times_attempts(none)
+  claim if end is none { @agenda.is_empty() }
   claim is_undisturbed(@cluster, old @cluster)
 
   while @next_task(end) is some(next) {
-    invariant @issue_times.size == @cluster.sheets.size
+    invariant @issue_times.size == @cluster.sheets.size and @times_attempts(none)
     invariant is_undisturbed(@cluster, old @cluster)
 
     @now = next.time
@@ -124,6 +145,10 @@ fn Simulation.run_tasks(edit self, end: Time?, observe: fn(Int, Happening)) {
 }
 
 fn Simulation.next_task(edit self, end: Time?) -> Scheduled? {
+  proved require @times_attempts(none)
+  claim @times_attempts(result?.task)
+  claim if end is none and result is none { @agenda.is_empty() }
+
   if end is some(time) and (try @agenda.peek()).time >= time { return none }
   @agenda.pop(is_sooner)
 }
@@ -139,11 +164,18 @@ fn Simulation.note_sheets(edit self, observe: fn(Int, Happening)) {
 }
 
 fn Simulation.schedule(edit self, wait: Int, task: Task) {
+  claim keeps_timers(@agenda.items(), (old @agenda).items())
+  claim if task is :expire(timer) { is_scheduled(@agenda.items(), timer) }
+
   @agenda.push(Scheduled { time: @now + wait, order: @scheduled_count, task }, is_sooner)
   @scheduled_count += 1
 }
 
 fn Simulation.play(edit self, step: Step) -> Happening {
+  proved require @times_attempts(none)
+  claim @times_attempts(none)
+  claim follows_step(@cluster, old @cluster, step)
+
   @now = step.time
   at = step.office
   match step.action {
@@ -154,14 +186,29 @@ fn Simulation.play(edit self, step: Step) -> Happening {
     :crash => @apply(at, :crash(at))
     :restart => {
       @apply(at, :restart(at))
-      for timer in replace(edit @resting, []) { @start_timer(timer) }
+      @wake_timers()
     }
   }
 
   :played(step)
 }
 
+fn Simulation.wake_timers(edit self) {
+  claim keeps_timers(@agenda.items(), (old @agenda).items())
+  claim every timer in old @resting { is_scheduled(@agenda.items(), timer) }
+
+  timers = replace(edit @resting, [])
+  for done, timer in timers {
+    invariant keeps_timers(@agenda.items(), (old @agenda).items())
+    invariant every index in 0..done { is_scheduled(@agenda.items(), timers[index]) }
+
+    @start_timer(timer)
+  }
+}
+
 fn Simulation.arrive(edit self, id: MessageId) -> Happening {
+  proved require @times_attempts(none)
+  claim @times_attempts(none)
   claim is_undisturbed(@cluster, old @cluster)
 
   envelope = @envelope(id)
@@ -176,30 +223,45 @@ fn Simulation.arrive(edit self, id: MessageId) -> Happening {
 }
 
 fn Simulation.expire(edit self, timer: Timer) {
+  proved require @times_attempts(Task.expire(timer))
+  claim @times_attempts(none)
   claim is_undisturbed(@cluster, old @cluster)
 
   owner = @cluster.offices[timer.office]
   attempt = owner.attempt else return
   if owner.round != timer.round { return }
 
-  for peer, answer in attempt.answers {
-    if answer is :waiting and @is_up(peer) {
-      @apply(timer.office, :timeout(timer.office))
-      @start_timer(timer)
-      return
-    }
+  if @can_hear_more(attempt.answers) {
+    @apply(timer.office, :timeout(timer.office))
+    @start_timer(timer)
+  } else {
+    @resting.push(timer)
   }
+}
 
-  @resting.push(timer)
+fn Simulation.can_hear_more(self, answers: [Answer]) -> Bool {
+  any peer, answer in answers { answer is :waiting and @is_up(peer) }
 }
 
 // Applies an event at an office, transmits what that sends, and times any round that it starts.
 fn Simulation.apply(edit self, at: OfficeId, event: Event) {
+  proved require @cluster.is_input_to(event, at)
+  claim keeps_timers(@agenda.items(), (old @agenda).items())
+  claim every id, member in @cluster.offices {
+    member.round == (old @cluster).offices[id].round
+      or is_scheduled(@agenda.items(), timer_of(member))
+  }
+
   first_sent = @cluster.next_message
   old_round = @cluster.offices[at].round
   @cluster.apply(event)
 
-  for id in first_sent..@cluster.next_message { @transmit(id) }
+  for id in first_sent..@cluster.next_message {
+    invariant keeps_timers(@agenda.items(), (old @agenda).items())
+
+    @transmit(id)
+  }
+
   round = @cluster.offices[at].round
   if round != old_round { @start_timer(Timer { office: at, round }) }
 }

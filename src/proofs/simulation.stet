@@ -1,0 +1,107 @@
+// Why a run follows its scenario, and can't end while an office could still issue a sheet.
+part of simulation
+
+// Nothing has been submitted or dropped since `earlier`, and no office has crashed or restarted.
+spec fn is_undisturbed(cluster: Cluster, earlier: Cluster) -> Bool {
+  (every c: Int { cluster.submitted.has(c) == earlier.submitted.has(c) })
+    and cluster.keeps_debts(earlier)
+    and cluster.offices.size == earlier.offices.size
+    and every id, member in cluster.offices { member.is_up == earlier.offices[id].is_up }
+}
+
+// The same, except for what `step` does.
+spec fn follows_step(cluster: Cluster, earlier: Cluster, step: Step) -> Bool {
+  if cluster.offices.size != earlier.offices.size or step.office >= cluster.offices.size {
+    return false
+  }
+
+  was_up = earlier.offices[step.office].is_up
+
+  cluster.keeps_debts(earlier)
+    and (if was_up and step.action is :submit(c) { cluster.owes_or_has_issued(step.office, c) })
+    and (every c: Int {
+      cluster.submitted.has(c)
+        == (earlier.submitted.has(c) or (was_up and step.action is :submit(given) and given == c))
+    })
+    and every id, member in cluster.offices {
+      member.is_up
+        == if id == step.office and step.action is not :submit(_) {
+          step.action is :restart
+        } else {
+          earlier.offices[id].is_up
+        }
+    }
+}
+
+// Each office owes or has issued all that it took in the first `count` steps.
+spec fn accounts_for(cluster: Cluster, steps: [Step], count: Int) -> Bool {
+  every index, step in steps {
+    if index < count and step.action is :submit(c) and is_taken(steps, index, c) {
+      cluster.owes_or_has_issued(step.office, c)
+    }
+  }
+}
+
+proof fn one_more_step(cluster: Cluster, earlier: Cluster, steps: [Step], done: Int) {
+  require 0 <= done < steps.size, follows_step(cluster, earlier, steps[done])
+  require has_played(earlier, steps, done), accounts_for(earlier, steps, done)
+  claim has_played(cluster, steps, done + 1)
+  claim accounts_for(cluster, steps, done + 1)
+
+  prove steps[..done + 1][..done] == steps[..done]
+  prove earlier.offices[steps[done].office].is_up == is_up_after(steps[..done], steps[done].office)
+}
+
+spec fn is_scheduled(tasks: [Scheduled], timer: Timer) -> Bool {
+  any scheduled in tasks { scheduled.task is :expire(found) and found == timer }
+}
+
+spec fn keeps_timers(tasks: [Scheduled], earlier: [Scheduled]) -> Bool {
+  every timer: Timer {
+    if is_scheduled(earlier, timer) { is_scheduled(tasks, timer) }
+  }
+}
+
+spec fn timer_of(member: Office) -> Timer { Timer { office: member.id, round: member.round } }
+
+// Every office that hasn't answered is down.
+spec fn is_stalled(offices: [Office], answers: [Answer]) -> Bool {
+  answers.size == offices.size and every peer, answer in answers {
+    if answer is :waiting { not offices[peer].is_up }
+  }
+}
+
+// Each attempt has a timer, which rests only while the attempt is stalled. `running` is a task
+// that has just left the agenda.
+spec fn Simulation.times_attempts(self, running: Task?) -> Bool {
+  every member in @cluster.offices {
+    timer = timer_of(member)
+    if member.attempt is some(attempt) {
+      (running is some(:expire(expiring)) and expiring == timer)
+        or is_scheduled(@agenda.items(), timer)
+        or (@resting.has(timer) and is_stalled(@cluster.offices, attempt.answers))
+    }
+  }
+}
+
+proof fn all_that_are_up_have_answered(offices: [Office], answers: [Answer]) {
+  require is_stalled(offices, answers)
+  claim offices.count(member => member.is_up) <= answers.count(answer => answer is not :waiting)
+
+  last = offices.size - 1
+  if last >= 0 {
+    all_that_are_up_have_answered(offices[..last], answers[..last])
+  }
+}
+
+// With no timer running, any attempt is stalled. But if a majority are up, they've all answered,
+// and an office never waits for more than that.
+proof fn nothing_is_owed(simulation: Simulation, id: Int) {
+  require simulation.times_attempts(none), simulation.agenda.is_empty()
+  require has_majority_up(simulation.cluster), 0 <= id < simulation.cluster.offices.size
+  claim if simulation.cluster.offices[id].is_up { simulation.cluster.offices[id].owed.is_empty() }
+
+  if simulation.cluster.offices[id].attempt is some(attempt) {
+    all_that_are_up_have_answered(simulation.cluster.offices, attempt.answers)
+  }
+}
