@@ -29,6 +29,7 @@ expect parse("") fails Mistake { line: 1, problem: :no_offices }
 expect parse("\noffices") fails Mistake { line: 2, problem: :no_offices }
 expect parse("0 A crashes") fails Mistake { line: 1, problem: :no_offices }
 expect parse("offices A B A") fails Mistake { line: 1, problem: :repeated_office }
+expect parse("offices a A\n0 A crashes").steps[0].office == 1
 expect parse("offices A\n0 B crashes") fails Mistake { line: 2, problem: :unknown_office }
 
 expect parse("offices A\n2 A crashes\n1 A crashes") fails Mistake {

@@ -77,6 +77,36 @@ test "the network loses and repeats about as many messages as it's told to" {
   expect 900 <= proposals <= 1100
 }
 
+test "an office's messages to itself are instant, and never lost or repeated" (
+  network: Network,
+  seed: Int,
+) {
+  var times = List<Int>()
+  _ = run(scenario_of(1, [(5, 0, :submit(0))]), network, seed, (time, _) => times.push(time))
+  expect times == [5, 5, 5, 5]  // The submission, its proposal, the answer and the sheet.
+}
+
+test "a message takes from 1 ms to the longest delay" {
+  steps = List.filled_by(100, n => (Time(n * 100), OfficeId(0), Action.submit(0)))
+  var delays = Set<Int>()
+  _ = run(scenario_of(2, steps), Network { ..perfect, max_delay: 4 }, 1, (time, happening) => {
+    if happening is :delivered(Envelope { to: 1, .. }) { delays.add(time % 100) }
+  })
+
+  expect delays.keys().sorted() == [1, 2, 3, 4]
+}
+
+test "a silent peer is asked again after twice the longest delay, plus 1 ms" {
+  var arrivals = List<Int>()
+  network = Network { loss: 95, repeats: 0, max_delay: 5 }
+  _ = run(scenario_of(2, [(0, 0, :submit(0))]), network, 1, (time, happening) => {
+    if happening is :delivered(sent) | :lost(sent) and sent.to == 1 { arrivals.push(time) }
+  })
+
+  expect arrivals.size >= 20
+  for asked, time in arrivals { expect 1 <= time - 11 * asked <= 5 }
+}
+
 test "sheets keep coming under a steady stream of submissions" {
   steps = List.filled_by(900, n => (Time(n), OfficeId(n % 3), Action.submit(n)))
   outcome = run(scenario_of(3, steps), Network { ..perfect, max_delay: 10 }, 1, (_, _) => {})
@@ -102,8 +132,10 @@ test "once a majority are up, each office that's up issues all that it took" (
     (Time(time), OfficeId(Int(at) % office_count), action)
   })
 
-  var taken = List<(OfficeId, Correction)>()
-  outcome = run(scenario_of(office_count, steps), network, seed, (_, happening) => {
+  var taken = List<(OfficeId, Correction)>(), latest = 0
+  outcome = run(scenario_of(office_count, steps), network, seed, (time, happening) => {
+    expect time >= latest
+    latest = time
     if happening is :played(Step { office: at, action: :submit(correction), .. }) {
       taken.push((at, correction))
     }
