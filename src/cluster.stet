@@ -252,12 +252,12 @@ fn Cluster.step(edit self, at: OfficeId, input: Input) {
   spec before = @offices
   if input is :submit(correction) { @submitted.add(correction) }
   output = @offices[at].handle(input)
+
+  // No office has forgotten anything, so what was true of votes and messages still is.
   prove every id, member in @offices { member.follows(before[id]) }
   prove every sheet in @sheets { has_majority(@offices, sheet) }
   prove has_true_votes(@offices, @offices[at])
-  prove every member in @offices { has_true_votes(@offices, member) }
   prove every _, envelope in @in_flight { is_true(@offices, envelope) }
-  prove every envelope in output.sends { is_true(@offices, envelope) }
   prove contains(@submitted, @offices[at].owed)
   prove contains(@submitted, @offices[at].held)
   prove every envelope in output.sends { is_known(@submitted, envelope) } by {

@@ -100,9 +100,6 @@ pub fn run(
   steps = scenario.steps_by_time()
   for done, step in steps {
     invariant has_played(simulation.cluster, steps, done)
-    invariant simulation.cluster.offices.size == scenario.offices.size
-    invariant simulation.issue_times.size == simulation.cluster.sheets.size
-    invariant simulation.times_attempts(none)
     invariant accounts_for(simulation.cluster, steps, done)
 
     simulation.run_tasks(step.time, observe)
@@ -131,9 +128,6 @@ fn Simulation.run_tasks(edit self, end: Time?, observe: fn(Int, Happening)) {
   claim is_undisturbed(@cluster, old @cluster)
 
   while @next_task(end) is some(next) {
-    invariant @issue_times.size == @cluster.sheets.size and @times_attempts(none)
-    invariant is_undisturbed(@cluster, old @cluster)
-
     @now = next.time
     match next.task {
       :arrive(id) => observe(next.time, @arrive(id))
@@ -197,13 +191,7 @@ fn Simulation.wake_timers(edit self) {
   claim keeps_timers(@agenda.items(), (old @agenda).items())
   claim every timer in old @resting { is_scheduled(@agenda.items(), timer) }
 
-  timers = replace(edit @resting, [])
-  for done, timer in timers {
-    invariant keeps_timers(@agenda.items(), (old @agenda).items())
-    invariant every index in 0..done { is_scheduled(@agenda.items(), timers[index]) }
-
-    @start_timer(timer)
-  }
+  for timer in replace(edit @resting, []) { @start_timer(timer) }
 }
 
 fn Simulation.arrive(edit self, id: MessageId) -> Happening {

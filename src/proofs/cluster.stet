@@ -94,7 +94,6 @@ proof fn sender_vouches(
   prove vouches(sheets, beginnings[sent.to], sent.from, offices[sent.from].held)
 }
 
-// Two majorities share an office, and that one vouches for the later sheet.
 proof fn later_contains_earlier(
   offices: [Office],
   sheets: [Sheet],
@@ -110,6 +109,8 @@ proof fn later_contains_earlier(
   claim if at < beginning.sheet_count { contains(later.corrections, sheets[at].corrections) }
 
   voter = shared_voter(sheets[at].answers, later.answers)
+
+  // Two majorities share an office, and that one vouches for the later sheet.
   prove vouches(sheets, beginning, voter, later.corrections)
 }
 

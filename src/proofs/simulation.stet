@@ -47,9 +47,6 @@ proof fn one_more_step(cluster: Cluster, earlier: Cluster, steps: [Step], done: 
   require has_played(earlier, steps, done), accounts_for(earlier, steps, done)
   claim has_played(cluster, steps, done + 1)
   claim accounts_for(cluster, steps, done + 1)
-
-  prove steps[..done + 1][..done] == steps[..done]
-  prove earlier.offices[steps[done].office].is_up == is_up_after(steps[..done], steps[done].office)
 }
 
 spec fn is_scheduled(tasks: [Scheduled], timer: Timer) -> Bool {
