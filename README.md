@@ -43,17 +43,40 @@ It exits with 1 for a mistake in a script, and with 2 for a bad option or a file
 
 ## What's proved
 
-These hold for any number of offices, however submissions, crashes and restarts are timed, and however messages are delayed, lost or repeated:
+All of this holds for any number of offices, however submissions, crashes and restarts are timed, and however messages are delayed, lost or repeated.
+
+**The sheets** (src/office.stet and src/cluster.stet):
 
 - Of any two issued sheets, one contains every correction on the other.
-- A sheet includes all the corrections that its office held when it began.
+- A sheet includes all the corrections that its office held when it began, and all that were waiting there for a sheet.
+- A sheet contains every sheet that any office had issued when it began.
 - A sheet contains nothing that nobody submitted.
 - A sheet is issued only after more than half of all the offices have accepted that exact set.
+- An office owes a correction that it took until it issues a sheet that has it, and no longer. So submitting one that's on the sheet under way issues no second sheet.
+- An office that's up answers each proposal by just what it holds, which leaves out a correction that only waits for its next sheet.
 
-The proofs are about the offices' rules (src/office.stet) and the messages between them (src/cluster.stet). In that model nobody forges or alters a message, and a crash doesn't erase an office's corrections or its round number.
+In that model nobody forges or alters a message, and a crash doesn't erase an office's corrections or its round number.
+
+**A run** (src/simulation.stet):
+
+- The offices take just the corrections that the scenario submits to an office that's up at that step. Steps go in order of time, and as written within one time.
+- If a run ends with a majority up, each office that's up has issued every correction that it took.
+
+Those start from the scenario as it was read or made up, and say nothing of a run that panics or never ends.
+
+**The chain** (src/chain.stet):
+
+- Each sheet is in just one edition, and the differences up to that edition add up to exactly that sheet.
+- No correction is added twice, and an edition's size is the number added so far.
+- Each edition has a sheet, and each after the first adds a correction.
+
+Those stop at the list of editions, before it's put into words.
 
 ## What's only tested
 
-- That sheets come out at all: an office issues each correction that it took, once it and a majority are up.
-- That a sheet begun after another was issued contains that one.
-- The simulated clock and network, reading a script, making up a scenario, and the printed chain. That each edition contains the one before is also checked on every run.
+- That a run ends, and doesn't panic. Sheets coming out at all rests on that.
+- The clock and the network: the times that are shown, how long messages take, how many are lost or repeated, and when a silent peer is asked again.
+- Reading a script and the options, and making up a scenario.
+- The printed timeline and chain, the order of the sheets within an edition, and the list of corrections that are on no sheet. One test reads the printed chain back, and compares it with each sheet in the timeline.
+
+None of the proved rules is checked at run time.
