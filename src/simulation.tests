@@ -44,6 +44,16 @@ test "a sheet waits out an outage, however long" {
     == [(Int(later) + 5, 0, [0])]
 }
 
+test "a peer that's only ever up for a moment is still asked" {
+  var steps: List<(Time, OfficeId, Action)> = [(0, 1, :crash), (0, 0, :submit(0))]
+  for n in 1..=100 {
+    steps.append([(Time(10 * n), 1, :restart), (Time(10 * n + 3), 1, :crash)])
+  }
+
+  // Office 0 asks every 3 ms, and what it sends at 9 ms arrives as the peer restarts.
+  expect issues(2, steps) == [(11, 0, [0])]
+}
+
 test "steps for one time run as written, and ahead of that time's messages" {
   expect issues(3, [(5, 0, :crash), (5, 0, :submit(0)), (5, 0, :restart)]).is_empty()
   expect issues(3, [(5, 0, :submit(0)), (5, 0, :crash), (5, 0, :restart)]) == [(7, 0, [0])]
