@@ -161,3 +161,47 @@ test "once a majority are up, each office that's up issues all that it took" (
       )
   }
 }
+
+// Office 0 has one correction, and each turn is a time at which one of its peers crashes or
+// restarts. It can't know which are down, so their outages have no bearing on when it asks them.
+test "a silent peer is asked on time whenever it could hear, whatever its outages" (
+  peer_count: Few,
+  turns: List<(u8, u8)>,
+  start: u8,
+  max_delay: Few,
+  loss: Percent,
+  seed: Int,
+) {
+  var steps: List<(Time, OfficeId, Action)> = [(start, 0, :submit(0))]
+  var is_up = List.filled(peer_count + 1, [false; 300])
+  for peer in 1..=peer_count { steps.push((0, peer, :crash)) }
+  for (time, which) in turns.sorted() {
+    peer = 1 + Int(which) % peer_count
+    was_up = is_up[peer][time]
+    steps.push((time, peer, if was_up { :crash } else { :restart }))
+    for later in Int(time)..300 { is_up[peer][later] = not was_up }
+  }
+
+  // When each proposal got to its peer or was lost, and until when each answer was awaited.
+  var arrivals = Set<(Int, Int)>(), awaited_until = List.filled(peer_count + 1, 290)
+  network = Network { loss, repeats: 0, max_delay: Delay(max_delay) }
+  _ = run(scenario_of(peer_count + 1, steps), network, seed, (time, happening) => {
+    match happening {
+      :delivered(sent) | :lost(sent) if sent.to != 0 => arrivals.add((sent.to, time))
+      :delivered(answer) => awaited_until[answer.from] = min(awaited_until[answer.from], time)
+      :issued(_) => for edit until in awaited_until { until = min(until, time) }
+      else => {}
+    }
+  })
+
+  wait = 2 * max_delay + 1
+  for (_, time) in arrivals { expect 1 <= (time - start) % wait <= max_delay }
+  for peer in 1..=peer_count {
+    for asked in Int(start)..awaited_until[peer] by wait {
+      times = List.filled_by(max_delay, delay => asked + 1 + delay)
+      if times.any(time => is_up[peer][time]) {
+        expect times.any(time => arrivals.has((peer, time)))
+      }
+    }
+  }
+}
