@@ -16,7 +16,8 @@
 - A majority is more than half of all the offices, up or down. An office votes on its own proposal, and its messages to itself are instant and never lost.
 - An office holds what it has seen in proposals and answers, and what was submitted to it once it has begun a sheet for that. It begins a sheet only for what was submitted to it.
 - A correction that's submitted while its office is at work on a sheet waits for that office's next sheet. Until then the office doesn't hold it, and leaves it out of its answers and its further tries, unless it has also seen it in a proposal or an answer.
-- An office tries again once a majority have answered without a majority accepting. It asks silent peers again after twice `--max-delay`, plus 1 ms.
+- An office tries again once a majority have answered without a majority accepting. It asks silent peers again after twice `--max-delay`, plus 1 ms, and keeps that pace through their outages.
+- While all of an office's silent peers are down, the timeline leaves out its repeated proposals, unless one could arrive as late as the next restart of any office.
 - An office that's down turns a submission away, and nobody submits it again. One that restarts begins again on what it hadn't issued.
 - A run ends when nothing more can happen. Corrections that are on no sheet are then listed with the reason, and the exit code is still 0.
 - In a script, the same wording is the same correction, and corrections are numbered in the order they're first written.

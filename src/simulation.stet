@@ -13,6 +13,9 @@ pub type Delay = u32 where it >= 1
 
 pub data Network { loss: Percent, repeats: Percent, max_delay: Delay }
 
+// This outlasts the slowest proposal and answer, so an office asks again only after a loss.
+fn Network.timeout(self) -> Int { 2 * Int(@max_delay) + 1 }
+
 pub type Happening =
   | played(Step)
   | turned_away(OfficeId, Correction)
@@ -40,9 +43,7 @@ type Simulation {
   now: Int = 0,
   agenda: Heap<Scheduled> = Heap(),
   scheduled_count: Int = 0,
-  // The timers of offices that wait only for peers that are down. They rest until a restart, so
-  // that a long outage takes no time to simulate, and one that's for good lets the run end.
-  resting: List<Timer> = [],
+  next_restart: Time?,  // Among the steps that are still to be played.
   issue_times: List<Int> = [],
 }
 
@@ -91,20 +92,22 @@ pub fn run(
     }
   }
 
+  steps = scenario.steps_by_time()
   var simulation = Simulation {
     cluster: Cluster(scenario.offices.size),
     network,
     rng: random.new(seed),
+    next_restart: first_restart(steps),
   }
 
-  steps = scenario.steps_by_time()
   for done, step in steps {
     invariant has_played(simulation.cluster, steps, done)
     invariant accounts_for(simulation.cluster, steps, done)
+    invariant if simulation.next_restart is none { has_no_restart(steps[done..]) }
 
     simulation.run_tasks(step.time, observe)
     spec earlier = simulation.cluster
-    happening = simulation.play(step)
+    happening = simulation.play(step, steps[done + 1..])
     proof one_more_step(simulation.cluster, earlier, steps, done)
     observe(step.time, happening)
     simulation.note_sheets(observe)
@@ -118,6 +121,12 @@ pub fn run(
   }
 
   Outcome { cluster: take simulation.cluster, issue_times: take simulation.issue_times }
+}
+
+fn first_restart(steps: [Step]) -> Time? {
+  claim (result is none) == has_no_restart(steps)
+
+  steps.first_where(step => step.action is :restart)?.time
 }
 
 // Runs the tasks that are due before `end`, or all of them if there's no end.
@@ -165,9 +174,14 @@ fn Simulation.schedule(edit self, wait: Int, task: Task) {
   @scheduled_count += 1
 }
 
-fn Simulation.play(edit self, step: Step) -> Happening {
+fn Simulation.play(edit self, step: Step, later_steps: [Step]) -> Happening {
   proved require @times_attempts(none)
+  proved require if @next_restart is none {
+    step.action is not :restart and has_no_restart(later_steps)
+  }
+
   claim @times_attempts(none)
+  claim if @next_restart is none { has_no_restart(later_steps) }
   claim follows_step(@cluster, old @cluster, step)
 
   @now = step.time
@@ -180,18 +194,11 @@ fn Simulation.play(edit self, step: Step) -> Happening {
     :crash => @apply(at, :crash(at))
     :restart => {
       @apply(at, :restart(at))
-      @wake_timers()
+      @next_restart = first_restart(later_steps)
     }
   }
 
   :played(step)
-}
-
-fn Simulation.wake_timers(edit self) {
-  claim keeps_timers(@agenda.items(), (old @agenda).items())
-  claim every timer in old @resting { is_scheduled(@agenda.items(), timer) }
-
-  for timer in replace(edit @resting, []) { @start_timer(timer) }
 }
 
 fn Simulation.arrive(edit self, id: MessageId) -> Happening {
@@ -210,6 +217,9 @@ fn Simulation.arrive(edit self, id: MessageId) -> Happening {
   :delivered(envelope)
 }
 
+// An office asks its silent peers again at each timeout. Timeouts whose proposals could only reach
+// peers that are down are skipped, so that a long outage takes no time to simulate, and one that's
+// for good lets the run end.
 fn Simulation.expire(edit self, timer: Timer) {
   proved require @times_attempts(Task.expire(timer))
   claim @times_attempts(none)
@@ -219,12 +229,17 @@ fn Simulation.expire(edit self, timer: Timer) {
   attempt = owner.attempt else return
   if owner.round != timer.round { return }
 
-  if @can_hear_more(attempt.answers) {
-    @apply(timer.office, :timeout(timer.office))
-    @start_timer(timer)
-  } else {
-    @resting.push(timer)
+  if not @can_hear_more(attempt.answers) {
+    restart = @next_restart else return
+    too_early_by = restart - (@now + @network.max_delay)
+    if too_early_by > 0 {
+      @schedule(too_early_by.round_up(@network.timeout()), :expire(timer))
+      return
+    }
   }
+
+  @apply(timer.office, :timeout(timer.office))
+  @start_timer(timer)
 }
 
 fn Simulation.can_hear_more(self, answers: [Answer]) -> Bool {
@@ -259,10 +274,7 @@ fn Simulation.transmit(edit self, id: MessageId) {
   @schedule(delay, :arrive(id))
 }
 
-// The timer outlasts the slowest proposal and answer, so it expires only after a loss.
-fn Simulation.start_timer(edit self, timer: Timer) {
-  @schedule(2 * Int(@network.max_delay) + 1, :expire(timer))
-}
+fn Simulation.start_timer(edit self, timer: Timer) { @schedule(@network.timeout(), :expire(timer)) }
 
 // Draws whether a fault strikes this message.
 fn Simulation.suffers(edit self, envelope: Envelope, chance: Percent) -> Bool {

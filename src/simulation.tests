@@ -39,9 +39,9 @@ test "with no majority, the run ends and nothing is issued" {
 }
 
 test "a sheet waits out an outage, however long" {
-  later: Time = 1 << 56
+  later: Time = 1 << 56  // Office 0 asks at 1 ms and every 3 ms after, and this is such a time.
   expect issues(2, [(later, 1, :restart), (0, 1, :crash), (1, 0, :submit(0))])
-    == [(Int(later) + 5, 0, [0])]
+    == [(Int(later) + 2, 0, [0])]
 }
 
 test "a peer that's only ever up for a moment is still asked" {

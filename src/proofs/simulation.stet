@@ -68,15 +68,19 @@ spec fn is_stalled(offices: [Office], answers: [Answer]) -> Bool {
   }
 }
 
-// Each attempt has a timer, which rests only while the attempt is stalled. `running` is a task
-// that has just left the agenda.
+spec fn has_no_restart(steps: [Step]) -> Bool {
+  every step in steps { step.action is not :restart }
+}
+
+// Each attempt has a timer, unless it's stalled for good. `running` is a task that has just left
+// the agenda.
 spec fn Simulation.times_attempts(self, running: Task?) -> Bool {
   every member in @cluster.offices {
     timer = timer_of(member)
     if member.attempt is some(attempt) {
       (running is some(:expire(expiring)) and expiring == timer)
         or is_scheduled(@agenda.items(), timer)
-        or (@resting.has(timer) and is_stalled(@cluster.offices, attempt.answers))
+        or (@next_restart is none and is_stalled(@cluster.offices, attempt.answers))
     }
   }
 }
