@@ -17,10 +17,12 @@ awk 'BEGIN {
 }' > script
 
 without=$(cost off)
-for detail in events; do
+code=0
+for detail in events messages; do
   with=$(cost "$detail")
   if [ "$with" -gt $((5 * without)) ]; then
     echo "--timeline $detail took $with ms, and --timeline off took $without ms"
-    exit 1
+    code=1
   fi
 done
+exit "$code"
