@@ -106,11 +106,14 @@ fn message_note(names: [Text], envelope: Envelope) -> Text {
 
 // Lists corrections by number, and shortens runs, as in "#1-4 #7".
 fn numbers(corrections: Corrections) -> Text {
-  var runs = List<Text>(), first = 0
-  for c in corrections.iter() {
-    if not corrections.has(c - 1) { first = c }
-    if corrections.has(c + 1) { continue }
-    runs.push(if first == c { "#{c + 1}" } else { "#{first + 1}-{c + 1}" })
+  last = corrections.last() else return ""
+
+  // A late sheet's runs are long, so this leaps to each gap and doesn't visit every correction.
+  gaps = corrections.complement(last)
+  var runs = List<Text>(), end = 0
+  while corrections.first_from(end) is some(first) {
+    end = gaps.first_from(first) else (last + 1)
+    runs.push(if end == first + 1 { "#{end}" } else { "#{first + 1}-{end}" })
   }
 
   runs.join(" ")
