@@ -39,6 +39,14 @@ expect parse("offices A\n2 A crashes\n1 A crashes") fails Mistake {
 
 expect parse("offices A\n2 A crashes\n1 A restarts") fails Mistake { line: 3, problem: :already_up }
 
+test "every kind of space parts words, and is dropped from the ends of a line" {
+  space = each("\u{a0}", "\u{202f}", "\u{3000}", "\u{b}")
+  plain = "offices A B C \n \n # a comment\n0 A submits hem\n 1 C submits hem "
+  expect parse("offices A B{space}C").offices == ["A", "B", "C"]
+  expect parse(plain.replace(" ", space)) == parse(plain)
+  expect parse("offices A\n0 A submits {space}") fails Mistake { line: 2, problem: :bad_action }
+}
+
 test "a time is a whole number in range" {
   time = each("-1", "1.5", "5ms", "72057594037927937", "99999999999999999999")
   expect parse("offices A\n{time} A crashes") fails Mistake { line: 2, problem: :bad_time }
