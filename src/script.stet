@@ -4,6 +4,7 @@
 //     0 Leeds submits Coat 114: cut two of the collar
 //     5 Lyon crashes
 //     200 Lyon restarts
+import unicode
 import ./office { Correction, OfficeId }
 import ./scenario { Action, Scenario, Step, Time }
 
@@ -23,7 +24,7 @@ pub data Mistake { line: Int, problem: Problem }
 pub fn parse(text: Str) -> Scenario {
   var lines = List<(Int, Str)>()
   for index, written in text.lines() {
-    line = written.trim()
+    line = unicode.trim(written)
     if not line.is_empty() and not line.starts_with("#") { lines.push((index + 1, line)) }
   }
 
@@ -53,7 +54,7 @@ fn parse_offices(line: Str) -> Map<Text, OfficeId> {
   if keyword != "offices" or names.is_empty() { fail Problem.no_offices }
 
   var offices = Map<Text, OfficeId>()
-  for name in names.words() {
+  for name in unicode.words(names) {
     if offices.has(name) { fail Problem.repeated_office }
     offices[name] = offices.size
   }
@@ -100,6 +101,6 @@ fn check_outages(steps: [(Int, Step)]) {
 
 // Returns the first word of a trimmed line, and what follows it.
 fn split_word(line: Str) -> (Str, Str) {
-  word = line.words().first() else return ("", "")
-  (word, line[word.size..].trim())
+  word = unicode.words(line).first() else return ("", "")
+  (word, unicode.trim(line[word.size..]))
 }
