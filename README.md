@@ -53,7 +53,9 @@ All of this holds for any number of offices, however submissions, crashes and re
 - A sheet contains nothing that nobody submitted.
 - A sheet is issued only after more than half of all the offices have accepted that exact set.
 - An office owes a correction that it took until it issues a sheet that has it, and no longer. So submitting one that's on the sheet under way issues no second sheet.
-- An office that's up answers each proposal by just what it holds, which leaves out a correction that only waits for its next sheet.
+- An office that's up answers each proposal by just what it holds, which leaves out a correction that only waits for its next sheet. One that's down sends and issues nothing.
+- Each try proposes all that its office holds, including all that its peers have told it that it lacks.
+- The acceptance that makes a majority for an office's current try issues the sheet.
 
 In that model nobody forges or alters a message, and a crash doesn't erase an office's corrections or its round number.
 

@@ -158,6 +158,7 @@ pub fn Office.handle(edit self, input: Input) -> Output {
   claim @follows(old self)
   claim @is_up == (input is :restart or (old @is_up and input is not :crash))
   claim every envelope in result.sends { @may_send(envelope, input) }
+  claim if not @is_up { result.sends.is_empty() and result.sheet is none }
 
   // `accepted` records only a proposal that the office has answered with an acceptance.
   claim every set in @accepted {
@@ -200,6 +201,9 @@ pub fn Office.handle(edit self, input: Input) -> Output {
     }
   }
 
+  // Each try proposes all that the office holds, and so all that its peers have said it lacks.
+  claim if @attempt is some(now) and @round != old @round { contains(now.proposal, @held) }
+
   // In a new round or after a timeout, it asks every office that hasn't answered.
   claim if @is_up and @attempt is some(now) and (input is :timeout or @round != old @round) {
     every peer, answer in now.answers {
@@ -213,6 +217,21 @@ pub fn Office.handle(edit self, input: Input) -> Output {
   claim if @attempt is some(now) {
     every voter, answer in now.answers {
       if answer is :accepted { @round == old @round and (old self).has_vote(voter, input) }
+    }
+  }
+
+  // Each awaited vote is counted, and the one that makes a majority issues the sheet. Only a
+  // refusal can spoil the try before that.
+  claim if old @is_up
+      and old @attempt is some(before)
+      and input is :receive(from, :accept(round))
+      and round == old @round
+      and before.answers.get(from) == :waiting {
+    answers = before.answers.with_item_at(from, :accepted)
+    if 2 * answers.count(answer => answer is :accepted) > @office_count {
+      result.sheet is not none
+    } else {
+      answers.has(:refused) or (@attempt is some(now) and now.answers == answers)
     }
   }
 
