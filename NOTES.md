@@ -21,7 +21,7 @@
 - An office that's down turns a submission away, and nobody submits it again. One that restarts begins again on what it hadn't issued.
 - A run ends when nothing more can happen. Corrections that are on no sheet are then listed with the reason, and the exit code is still 0.
 - In a script, the same wording is the same correction, and corrections are numbered in the order they're first written.
-- Submitting a correction again issues another sheet, unless that office has a sheet under way that comes out with the correction on it. Then that one sheet serves for both.
+- Submitting a correction again issues another sheet, unless that office has a sheet under way that comes out with the correction on it. Then that one sheet serves for both, as the next one does if the correction is already waiting there.
 - A script's steps may be in any order, and those for one time run as written, ahead of that time's messages. An office's crashes and restarts have to alternate.
 - An office's name is one word, and case matters. Any Unicode space parts words, and is dropped from the ends of a wording. Blank lines and lines that start with `#` are skipped. A time is from 0 to 2^56 ms.
 - `random` restarts every office that it crashes, within `--span`.

@@ -52,6 +52,14 @@ test "submitting again issues another sheet, unless the one under way has it" wi
   })
 }
 
+test "submitting a waiting correction again issues no further sheet" with scenarios {
+  input = "offices A B C\n0 A submits x\n1 A submits y\n1 A submits y"
+  with_tool(() => {
+    stdout = run_command("play - {perfect}", input: input).stdout
+    expect stdout.lines().last() == "2 sheets in 2 editions, with 2 of 2 corrections."
+  })
+}
+
 test "a script with no steps issues nothing" with scenarios {
   with_tool(() => {
     expect run_command("play -", input: "offices Leeds")
@@ -87,6 +95,36 @@ test "the seed decides the run" with scenarios {
     expect first.exit_code == 0 and first == run_command("random --seed 7")
     expect first != run_command("random --seed 8")
     expect run_command("random --offices 0").exit_code == 2
+  })
+}
+
+test "each option reaches the network" with scenarios {
+  input = "offices A B\n" + List.filled_by(200, n => "{n * 1000} A submits x").join("\n")
+  play = "play - --timeline messages"
+  with_tool(() => {
+    lossy = run_command("{play} --loss 50 --repeats 0", input: input).stdout
+    expect 40 <= 100 * lossy.count("(lost)") / lossy.count("round") <= 60
+    expect lossy != run_command("{play} --loss 50 --repeats 0 --seed 2", input: input).stdout
+
+    repeated = run_command("{play} --loss 0 --repeats 50", input: input).stdout
+    expect not repeated.contains("(lost)") and 340 <= repeated.count("proposes") <= 460
+
+    slow = run_command("{play} --loss 0 --repeats 0 --max-delay 7", input: input).stdout
+    arrivals = slow.lines().filter(line => line.contains("proposes"))
+    expect arrivals.map(line => number(line.trim().cut(' ').0) % 1000).max() == 7
+  })
+}
+
+test "a sheet names just the offices whose acceptances had arrived" with scenarios {
+  seed = each(1..=10)
+  input = "offices A B C D E\n0 D submits x"
+  with_tool(() => {
+    stdout = run_command("play - --timeline messages --loss 40 --seed {seed}", input: input).stdout
+    (before, _) = stdout.cut_text("D issues")
+    names: List<Text> = ["A", "B", "C", "D", "E"]
+    acceptors =
+      names.filter(name => name == "D" or before.contains("{name} to D: round 1 is accepted\n"))
+    expect stdout.contains("accepted by {acceptors.join(", ")}\n")
   })
 }
 
