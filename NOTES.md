@@ -2,7 +2,9 @@
 
 ## Open questions about the spec
 - **What survives a crash?** The spec doesn't say. Here an office keeps its corrections and its round number, as if on disk, and loses the attempt that it was making. An office that forgot what it had accepted could let two sheets cross.
-- **Does "older" mean issued earlier?** Here it means having fewer corrections. When two offices are at work at once, a slow answer can make the smaller sheet come out after the larger one.
+- **Does "older" mean issued earlier?** Here it means having fewer corrections. When two offices are at work at once, a slow answer can make the smaller sheet come out after the larger one. That happens in about 1 in 10 runs of `random`. To rule it out, offices would have to agree on the order of sheets, which is more than lattice agreement does.
+- **How large a run has to work?** The spec gives no size. Every sheet is kept whole, so twice the corrections take four times the memory: 2.5 GB for 200,000, each on a sheet of its own. The timeline lists every gap in every sheet, which is 270 MB for 20,000 corrections if a fifth are turned away. The alternative is to keep and show only differences.
+- **May a comment follow the offices' names?** Here only a whole line can be a comment, so `offices A B C # main ones` names six offices, and a majority is four. The alternative is that no name may start with `#`, which would rule out `offices #1 #2 #3`.
 
 ## Rules that must always hold
 1. Of any two issued sheets, one contains every correction on the other.
@@ -10,7 +12,7 @@
 3. A sheet contains nothing that nobody submitted.
 4. A sheet is issued only after a majority of all the offices have accepted that exact set.
 5. A sheet that's begun after another was issued never drops a correction from it.
-6. A correction that an office has taken gets onto a sheet, once that office and a majority are up.
+6. A correction that an office has taken gets onto a sheet, once that office and a majority are up and stay up.
 
 ## Other rules
 - A majority is more than half of all the offices, up or down. An office votes on its own proposal, and its messages to itself are instant and never lost.

@@ -39,7 +39,7 @@ That's examples/spring.txt. It prints a timeline, and then:
 
     4 sheets in 3 editions, with 4 of 4 corrections.
 
-It exits with 1 for a mistake in a script, and with 2 for a bad option or a file that it can't read. Every sheet is kept whole, so memory grows with sheets times corrections: 100,000 corrections on 90,000 sheets take about 2 seconds and 600 MB.
+It exits with 1 for a mistake in a script, and with 2 for a bad option or a file that it can't read. Every sheet is kept whole, so memory grows with sheets times corrections: 100,000 corrections on as many sheets take about 2 seconds and 700 MB.
 
 ## What's proved
 
@@ -77,7 +77,7 @@ Those stop at the list of editions, before it's put into words.
 ## What's only tested
 
 - That a run ends, and doesn't panic. Sheets coming out at all rests on that.
-- The clock and the network: the times that are shown, how long messages take, how many are lost or repeated, and when a silent peer is asked again.
+- The clock and the network: that messages are passed on at all, the times that are shown, how long messages take, how many are lost or repeated, and when a silent peer is asked again.
 - Reading a script and the options, and making up a scenario.
 - The printed timeline and chain, the order of the sheets within an edition, and the list of corrections that are on no sheet. One test reads the printed chain back, and compares it with each sheet in the timeline.
 
