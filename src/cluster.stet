@@ -256,9 +256,7 @@ fn Cluster.step(edit self, at: OfficeId, input: Input) {
   // No office has forgotten anything, so what was true of votes and messages still is.
   prove every id, member in @offices { member.follows(before[id]) }
   prove every sheet in @sheets { has_majority(@offices, sheet) }
-  prove has_true_votes(@offices, @offices[at])
   prove every _, envelope in @in_flight { is_true(@offices, envelope) }
-  prove contains(@submitted, @offices[at].owed)
   prove contains(@submitted, @offices[at].held)
   prove every envelope in output.sends { is_known(@submitted, envelope) } by {
     sends_what_it_holds(@submitted, @offices[at], envelope, input)

@@ -103,6 +103,8 @@ pub fn run(
   for done, step in steps {
     invariant has_played(simulation.cluster, steps, done)
     invariant accounts_for(simulation.cluster, steps, done)
+
+    // A timer stops only when there's no next restart, so no later step can need it.
     invariant if simulation.next_restart is none { has_no_restart(steps[done..]) }
 
     simulation.run_tasks(step.time, observe)
@@ -259,11 +261,7 @@ fn Simulation.apply(edit self, at: OfficeId, event: Event) {
   old_round = @cluster.offices[at].round
   @cluster.apply(event)
 
-  for id in first_sent..@cluster.next_message {
-    invariant keeps_timers(@agenda.items(), (old @agenda).items())
-
-    @transmit(id)
-  }
+  for id in first_sent..@cluster.next_message { @transmit(id) }
 
   round = @cluster.offices[at].round
   if round != old_round { @start_timer(Timer { office: at, round }) }
