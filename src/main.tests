@@ -89,6 +89,67 @@ test "a bad script exits with 1, and a bad command line with 2" with scenarios {
   })
 }
 
+test "a word that starts with # is refused as an office's name" with scenarios {
+  two_down = "0 B crashes\n0 C crashes\n1 A submits Coat 114: cut two collars\n"
+  (line, input) = each(
+    (1, "offices A B C # the three main ones\n{two_down}"),
+    (3, "# Spring\n\noffices Leeds Lyon Osaka\u{a0}#main Leeds\n0 Leeds submits hem\n"),
+    (1, "offices #1 #2 #3\n0 #1 submits hem\n"),
+  )
+
+  message = "an office's name can't start with `#`, and a comment needs a line of its own"
+  with_tool(() => {
+    expect run_command("play - {perfect}", input: input)
+      == CommandResult { exit_code: 1, stderr: "errata: line {line}: {message}\n" }
+  })
+}
+
+test "a name that's repeated before a # is the mistake that's reported" with scenarios {
+  with_tool(() => {
+    expect run_command("play - {perfect}", input: "offices A A # twice\n")
+      == CommandResult { exit_code: 1, stderr: "errata: line 1: two offices have the same name\n" }
+  })
+}
+
+test "a comment on a line of its own adds no office" with scenarios {
+  input = """
+    # the three main ones
+    offices A B C
+    0 B crashes
+    0 C crashes
+    1 A submits Coat 114: cut two collars
+    """
+  stdout = """
+         0 ms  B crashes
+         0 ms  C crashes
+         1 ms  A submits #1 Coat 114: cut two collars
+
+    On no sheet
+      #1 Coat 114: cut two collars (waiting for offices to restart)
+
+    0 sheets in 0 editions, with 0 of 1 correction.
+
+    """
+  with_tool(() => {
+    expect run_command("play - {perfect}", input: input) == CommandResult { stdout }
+  })
+}
+
+test "a # later in a name, or anywhere in a wording, is ordinary text" with scenarios {
+  input = "offices Leeds#1 Leeds#2 Lyon\n0 Leeds#2 submits #114 Coat: use a # 14 needle\n"
+  stdout = """
+    Edition 1: 1 correction
+      issued by Leeds#2 at 2 ms on try 1, accepted by Leeds#1, Leeds#2
+      + #1 #114 Coat: use a # 14 needle
+
+    1 sheet in 1 edition, with 1 of 1 correction.
+
+    """
+  with_tool(() => {
+    expect run_command("play - {perfect} --timeline off", input: input) == CommandResult { stdout }
+  })
+}
+
 test "the seed decides the run" with scenarios {
   with_tool(() => {
     first = run_command("random --seed 7")
