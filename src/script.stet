@@ -22,6 +22,10 @@ pub data Mistake { line: Int, problem: Problem }
 
 // The steps come back in order of time, and those for one time in the order they were written.
 pub fn parse(text: Str) -> Scenario {
+  claim if succeeds {
+    every name in result.offices { not name.starts_with("#") }
+  }
+
   var lines = List<(Int, Str)>()
   for index, written in text.lines() {
     line = unicode.trim(written)

@@ -47,6 +47,48 @@ test "every kind of space parts words, and is dropped from the ends of a line" {
   expect parse("offices A\n0 A submits {space}") fails Mistake { line: 2, problem: :bad_action }
 }
 
+table Word    | text: Str | is_name: Bool {
+  leeds       | "Leeds"   | true
+  zurich      | "Zürich"  | true
+  inner_hash  | "Leeds#1" | true
+  last_hash   | "C#"      | true
+  slashes     | "//"      | true
+  semicolon   | ";main"   | true
+  hash        | "#"       | false
+  hash_word   | "#main"   | false
+  hash_number | "#1"      | false
+}
+
+table Space   | text: Str {
+  plain       | " "
+  several     | " \t "
+  tab         | "\t"
+  lone_return | "\r"
+  no_break    | "\u{a0}"
+  ideographic | "\u{3000}"
+}
+
+test "the offices are just the words on their line, or the first bad word is reported" (
+  words: List<(Space, Word)>,
+) {
+  var text = "# Spring\n\noffices", names = List<Text>(), mistakes = List<Str>()
+  for (space, word) in words {
+    text.add("{space.text}{word.text}")
+    if not word.is_name { mistakes.push("an office's name can't start with `#`") }
+    if names.has(word.text) { mistakes.push("two offices have the same name") }
+    names.push(word.text)
+
+    parsed = parse(text) catch mistake {
+      expect mistake.line == 3
+      expect mistakes.first() is some(first) and "{mistake.problem.message}".starts_with(first)
+      continue
+    }
+
+    expect mistakes.is_empty()
+    expect parsed.offices == names
+  }
+}
+
 test "a time is a whole number in range" {
   time = each("-1", "1.5", "5ms", "72057594037927937", "99999999999999999999")
   expect parse("offices A\n{time} A crashes") fails Mistake { line: 2, problem: :bad_time }
