@@ -10,6 +10,7 @@ import ./scenario { Action, Scenario, Step, Time }
 
 pub table Problem | message: LogLine {
   no_offices      | "expected `offices` and the name of each"
+  hash_name       | "an office's name can't start with `#`, and a comment needs a line of its own"
   repeated_office | "two offices have the same name"
   bad_time        | "expected a time in whole milliseconds, from 0 to 2^56"
   unknown_office  | "expected the name of one of the offices after the time"
@@ -54,11 +55,16 @@ pub fn parse(text: Str) -> Scenario {
 }
 
 fn parse_offices(line: Str) -> Map<Text, OfficeId> {
+  claim if succeeds {
+    every name, _ in result { not name.starts_with("#") }
+  }
+
   (keyword, names) = split_word(line)
   if keyword != "offices" or names.is_empty() { fail Problem.no_offices }
 
   var offices = Map<Text, OfficeId>()
   for name in unicode.words(names) {
+    if name.starts_with("#") { fail Problem.hash_name }
     if offices.has(name) { fail Problem.repeated_office }
     offices[name] = offices.size
   }

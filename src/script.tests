@@ -71,20 +71,19 @@ table Space   | text: Str {
 test "the offices are just the words on their line, or the first bad word is reported" (
   words: List<(Space, Word)>,
 ) {
-  var text = "# Spring\n\noffices", names = List<Text>(), mistakes = List<Str>()
+  var text = "# Spring\n\noffices", names = List<Text>(), problems = List<Problem>()
   for (space, word) in words {
     text.add("{space.text}{word.text}")
-    if not word.is_name { mistakes.push("an office's name can't start with `#`") }
-    if names.has(word.text) { mistakes.push("two offices have the same name") }
+    if not word.is_name { problems.push(:hash_name) }
+    if names.has(word.text) { problems.push(:repeated_office) }
     names.push(word.text)
 
     parsed = parse(text) catch mistake {
-      expect mistake.line == 3
-      expect mistakes.first() is some(first) and "{mistake.problem.message}".starts_with(first)
+      expect mistake.line == 3 and problems.first() == mistake.problem
       continue
     }
 
-    expect mistakes.is_empty()
+    expect problems.is_empty()
     expect parsed.offices == names
   }
 }
