@@ -60,6 +60,29 @@ test "submitting a waiting correction again issues no further sheet" with scenar
   })
 }
 
+test "corrections are numbered as they're written, and not by time" with scenarios {
+  input = """
+    offices A B C
+    10 B submits Skirt 207: the hem allowance is 3 cm
+    0 A submits Coat 114: cut two collars
+    """
+  stdout = """
+    Edition 1: 1 correction
+      issued by A at 2 ms on try 1, accepted by A, B
+      + #2 Coat 114: cut two collars
+
+    Edition 2: 2 corrections
+      issued by B at 12 ms on try 1, accepted by A, B
+      + #1 Skirt 207: the hem allowance is 3 cm
+
+    2 sheets in 2 editions, with 2 of 2 corrections.
+
+    """
+  with_tool(() => {
+    expect run_command("play - {perfect} --timeline off", input: input) == CommandResult { stdout }
+  })
+}
+
 test "a script with no steps issues nothing" with scenarios {
   with_tool(() => {
     expect run_command("play -", input: "offices Leeds")

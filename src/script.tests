@@ -23,6 +23,25 @@ test "steps are sorted by time, and the same wording is the same correction" {
   }
 }
 
+type Garment = skirt | coat | robe | cape
+
+test "corrections are numbered in the order they're first written, whatever their times" (
+  submissions: List<(Time, Garment)>,
+) {
+  var text = "offices A", wordings = List<Text>()
+  for (time, garment) in submissions {
+    text.add("\n{time} A submits {garment.name}")
+    wordings.push_unique(garment.name)
+  }
+
+  parsed = parse(text)
+  expect parsed.corrections == wordings and parsed.steps.size == submissions.size
+  for index, (time, garment) in submissions.sorted_by(((time, _)) => time) {
+    step = parsed.steps[index]
+    expect step.time == time and step.action is :submit(number) and wordings[number] == garment.name
+  }
+}
+
 expect parse("offices A\r\n72057594037927936 A crashes\r\n").steps[0].time == 1 << 56
 
 expect parse("") fails Mistake { line: 1, problem: :no_offices }
