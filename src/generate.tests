@@ -23,3 +23,18 @@ test "a scenario has the shape asked for, and leaves every office up" (
 
   expect down.is_empty() and submitted.size == corrections
 }
+
+test "each seed makes up its own submissions and crashes" {
+  // This is large enough that two seeds won't agree on any part by chance.
+  shape = Shape { offices: 30, corrections: 30, crashes: 30 }
+  seeds = List.filled_by(200, n => n - 100) + [1 << 32, Int.min_value(), Int.max_value()]
+  made = seeds.map(seed => scenario_for(shape, seed))
+  expect Set.of(made.map(one => one.corrections)).size == seeds.size
+
+  submissions = made.map(one => one.steps.filter(step => step.action is :submit(_)))
+  crashes = made.map(one => one.steps.filter(step => step.action is :crash))
+  for runs in [submissions, crashes] {
+    expect Set.of(runs.map(steps => steps.map(step => step.time))).size == seeds.size
+    expect Set.of(runs.map(steps => steps.map(step => step.office).sorted())).size == seeds.size
+  }
+}

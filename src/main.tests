@@ -182,6 +182,30 @@ test "the seed decides the run" with scenarios {
   })
 }
 
+test "the seed decides what's made up, even on a perfect network" with scenarios {
+  stdout = """
+        29 ms  Lyon submits #1 Robe 101: the seam allowance is 1.5 cm
+        31 ms  Lyon issues a sheet with #1
+       109 ms  Lyon submits #2 Coat 102: buy 2.4 m of fabric, not 2.1 m
+       111 ms  Lyon issues a sheet with #1-2
+
+    Edition 1: 1 correction
+      issued by Lyon at 31 ms on try 1, accepted by Leeds, Lyon
+      + #1 Robe 101: the seam allowance is 1.5 cm
+
+    Edition 2: 2 corrections
+      issued by Lyon at 111 ms on try 1, accepted by Leeds, Lyon
+      + #2 Coat 102: buy 2.4 m of fabric, not 2.1 m
+
+    2 sheets in 2 editions, with 2 of 2 corrections.
+
+    """
+  with_tool(() => {
+    expect run_command("random --offices 3 --corrections 2 --crashes 0 {perfect} --seed 2")
+      == CommandResult { stdout }
+  })
+}
+
 test "each option reaches the network" with scenarios {
   input = "offices A B\n" + List.filled_by(200, n => "{n * 1000} A submits x").join("\n")
   play = "play - --timeline messages"
