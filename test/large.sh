@@ -15,6 +15,9 @@ expect_totals 'with 1,000 of 1,000' random --crashes 0 --offices 200 --correctio
 expect_totals 'with 10 of 10' random --crashes 0 --loss 99 --repeats 99
 expect_totals 'with 10 of 10' random --crashes 0 --max-delay 4294967295 --span 72057594037927936
 
+# The largest run that has to work, with nearly every correction on a sheet of its own.
+expect_totals 'with 100,000 of 100,000' random --crashes 0 --corrections 100000 --span 100000000
+
 # Each office in turn takes a correction, and crashes before it can hear an answer.
 awk 'BEGIN {
   print "offices 0 1 2"
