@@ -2,7 +2,7 @@
 
 A sewing pattern publisher issues correction sheets from several offices, with no leader, and any two sheets have to be plainly older and newer. The offices use lattice agreement: one proposes its set of corrections, and each peer accepts it or answers with the ones that it lacks. The office enlarges the set and tries again until a majority accepts.
 
-`errata` runs the offices on a simulated network that delays, loses and repeats messages, and prints the chain of sheets with their differences. Sheets that have the same corrections are one *edition*.
+`errata` runs the offices on a simulated network that delays, loses and repeats messages, and prints the chain of sheets with their differences. Sheets that have the same corrections are one *edition*. The *older* of two sheets is the one with fewer corrections, whichever came out first. When two offices are at work at once, an older sheet can come out later than a newer one.
 
 ## Running it
 
@@ -11,7 +11,7 @@ A sewing pattern publisher issues correction sheets from several offices, with n
     tmp/errata random --offices 7 --corrections 30 --crashes 5 --loss 40 --seed 2
     tmp/errata play examples/spring.txt --timeline messages
 
-`random` makes up submissions and crashes, and `play` reads them from a script (`-` is standard input). The same seed gives the same run, and `random --help` lists the options. A script names the offices, and then has a step on each line, with its time in milliseconds:
+`random` makes up submissions and crashes, and `play` reads them from a script (`-` is standard input). The seed decides what `random` makes up and what the network does, so the same seed gives the same run. `random --help` lists the options. A script names the offices, and then has a step on each line, with its time in milliseconds:
 
     offices Leeds Lyon Osaka
     0 Leeds submits Coat 114: cut two of the collar, not one
@@ -39,7 +39,11 @@ That's examples/spring.txt. It prints a timeline, and then:
 
     4 sheets in 3 editions, with 4 of 4 corrections.
 
-It exits with 1 for a mistake in a script, and with 2 for a bad option or a file that it can't read. Every sheet is kept whole, so memory grows with sheets times corrections: 100,000 corrections on as many sheets take about 2 seconds and 700 MB.
+In a script, a comment starts with `#` and takes a whole line. Every word after `offices` names an office, and a script is refused if one of them starts with `#`.
+
+`errata` exits with 1 for a mistake in a script, and with 2 for a bad option or a file that it can't read.
+
+Every sheet is kept whole, so memory grows with sheets times corrections: 100,000 corrections on as many sheets take about 2 seconds and 700 MB. A large run's timeline can reach hundreds of megabytes, and `--timeline off` leaves it out. It lists every gap in every sheet, so if a fifth of those 100,000 are turned away, it's about 10 GB.
 
 ## What's proved
 
@@ -74,11 +78,17 @@ Those start from the scenario as it was read or made up, and say nothing of a ru
 
 Those stop at the list of editions, before it's put into words.
 
+**A script** (src/script.stet):
+
+- No script that's accepted has an office whose name starts with `#`.
+
+That doesn't say that a good script is accepted, that its offices are just the words on their line, or which mistake is reported.
+
 ## What's only tested
 
 - That a run ends, and doesn't panic. Sheets coming out at all rests on that.
 - The clock and the network: that messages are passed on at all, the times that are shown, how long messages take, how many are lost or repeated, and when a silent peer is asked again.
-- Reading a script and the options, and making up a scenario.
+- The rest of reading a script, including how its corrections are numbered. Reading the options, and making up a scenario from the seed.
 - The printed timeline and chain, the order of the sheets within an edition, and the list of corrections that are on no sheet. One test reads the printed chain back, and compares it with each sheet in the timeline.
 
-None of the proved rules is checked at run time.
+A script's names are checked as it's read. None of the other proved rules is checked at run time.
