@@ -3,6 +3,7 @@
 part proofs/cluster
 
 import bitset { BitSet }
+import ./catalog { Catalog, is_complete, leads_to, names }
 import ./office {
   Answer, Correction, Corrections, Envelope, Input, Office, OfficeId, Sheet, contains, nest,
 }
@@ -28,10 +29,11 @@ data Beginning {
 }
 
 pub type Cluster {
+  pub readonly catalog: Catalog,
   pub readonly offices: List<Office>,
   pub readonly in_flight: Map<MessageId, Envelope> = Map(),
   pub readonly next_message: MessageId = 0,
-  // What was submitted to an office that was up.
+  // What was submitted to an office that was up, and what the notices among those lead to.
   pub readonly submitted: Corrections = BitSet.new(),
   // In the order they were issued.
   pub readonly sheets: List<Sheet> = [],
@@ -55,6 +57,8 @@ pub type Cluster {
   }
   // A sheet contains nothing that nobody submitted.
   claim every sheet in @sheets { contains(@submitted, sheet.corrections) }
+  // No sheet has a notice without the correction that it names.
+  claim every sheet in @sheets { is_complete(@catalog, sheet.corrections) }
   // A majority have accepted each sheet's exact set.
   claim every sheet in @sheets { has_majority(@offices, sheet) }
   // No correction that was taken is ever lost: it's on a sheet, or an office still owes it.
@@ -86,6 +90,9 @@ pub type Cluster {
   claim every _, envelope in @in_flight {
     is_vouched(@offices, @sheets, @latest_beginnings, envelope)
   }
+  claim is_complete(@catalog, @submitted)
+  claim every member in @offices { keeps_targets(@catalog, member) }
+  claim every _, envelope in @in_flight { brings_targets(@catalog, @offices, envelope) }
 
 spec fn is_issued(sheets: [Sheet], c: Int) -> Bool {
   any sheet in sheets { sheet.corrections.has(c) }
@@ -168,26 +175,41 @@ spec fn is_proposed(offices: [Office], sheet: Sheet) -> Bool {
     and sheet.corrections == attempt.proposal
 }
 
-pub fn Cluster.new(office_count: OfficeCount) -> Cluster {
+pub fn Cluster.new(office_count: OfficeCount, take catalog: Catalog) -> Cluster {
+  claim result.catalog == catalog
   claim result.offices.size == office_count and result.sheets.is_empty()
   claim every c: Int { not result.submitted.has(c) }
   claim every member in result.offices { member.is_up and member.attempt is none }
 
   offices = List.filled_by(office_count, id => Office(id, office_count))
-  Cluster { latest_beginnings: proof_only(offices.map(member => beginning_of(member, 0))), offices }
+  Cluster {
+    catalog,
+    latest_beginnings: proof_only(offices.map(member => beginning_of(member, 0))),
+    offices,
+  }
 }
 
-// The event has to name an office that exists, or a message that's in flight.
+// The event has to name an office and a correction that exist, or a message that's in flight.
 pub fn Cluster.apply(edit self, event: Event) {
-  // `submitted` gains just what's submitted to an office that's up.
+  claim @catalog == old @catalog
+
+  // `submitted` gains just what's submitted to an office that's up, and what that leads to.
   claim every c: Int {
-    is_taken = event is :submit(at, given) and given == c and (old @offices)[at].is_up
+    is_taken =
+      event is :submit(at, given) and leads_to(@catalog, given, c) and (old @offices)[at].is_up
     @submitted.has(c) == ((old @submitted).has(c) or is_taken)
   }
 
   // The office that takes a correction owes it until it has issued it.
   claim if event is :submit(at, c) and (old @offices)[at].is_up { @offices[at].owed.has(c) }
   claim @keeps_debts(old self)
+
+  // From that moment it also holds or owes all that the correction leads to.
+  claim if event is :submit(at, given) and (old @offices)[at].is_up {
+    every c: Int {
+      if leads_to(@catalog, given, c) { @offices[at].holds_or_owes(c) }
+    }
+  }
 
   // An event changes only its own office.
   claim every id, member in @offices {
@@ -212,7 +234,9 @@ pub fn Cluster.apply(edit self, event: Event) {
   claim @records_beginnings(old self)
 
   match event {
-    :submit(at, correction) => if @offices[at].is_up { @step(at, :submit(correction)) }
+    :submit(at, correction) => if @offices[at].is_up {
+      @step(at, :submit(to_take(@catalog, @offices[at], correction)))
+    }
     :deliver(id) => {
       envelope = @in_flight.get(id) else panic("the message isn't in flight")
       @step(envelope.to, :receive(envelope.from, envelope.message))
@@ -224,18 +248,37 @@ pub fn Cluster.apply(edit self, event: Event) {
   }
 }
 
+// Returns a correction, what it names, and so on. An office that has a correction also has all that
+// it leads to, so this stops at the first that it has, and a long line of replacements is cheap.
+fn to_take(catalog: Catalog, taker: Office, correction: Correction) -> List<Correction> {
+  claim result.has(correction)
+  claim every c in result { leads_to(catalog, correction, c) }
+  claim has_targets(catalog, taker, result)
+
+  var taken: List<Correction> = [correction], last = correction
+  while catalog[last].target() is some(target) and not taker.holds_or_owes(target) {
+    taken.push(target)
+    last = target
+  }
+
+  taken
+}
+
 fn Cluster.step(edit self, at: OfficeId, input: Input) {
   require at < @offices.size
   proved require match input {
-    :submit(_) => @offices[at].is_up
+    :submit(given) => @offices[at].is_up and has_targets(@catalog, @offices[at], given)
     :receive(from, message) => is_true(@offices, Envelope { from, to: at, message })
       and is_known(@submitted, Envelope { from, to: at, message })
       and is_vouched(@offices, @sheets, @latest_beginnings, Envelope { from, to: at, message })
+      and brings_targets(@catalog, @offices, Envelope { from, to: at, message })
     :timeout | :crash | :restart => true
   }
 
+  claim @catalog == old @catalog
   claim every c: Int {
-    @submitted.has(c) == ((old @submitted).has(c) or (input is :submit(given) and given == c))
+    is_taken = input is :submit(given) and given.any(one => one == c)
+    @submitted.has(c) == ((old @submitted).has(c) or is_taken)
   }
 
   claim @offices.size == (old @offices).size
@@ -243,14 +286,20 @@ fn Cluster.step(edit self, at: OfficeId, input: Input) {
   claim @offices[at].is_up
     == (input is :restart or ((old @offices)[at].is_up and input is not :crash))
   claim @offices[at].follows((old @offices)[at])
-  claim if input is :submit(c) { @offices[at].owed.has(c) }
+  claim if input is :submit(given) {
+    every c in given { @offices[at].owed.has(c) }
+  }
+
   claim @keeps_debts(old self)
   claim @sheets.size >= (old @sheets).size
   claim every sheet in @sheets[(old @sheets).size..] { is_proposed(old @offices, sheet) }
   claim @records_beginnings(old self)
 
   spec before = @offices
-  if input is :submit(correction) { @submitted.add(correction) }
+  if input is :submit(corrections) {
+    for correction in corrections { @submitted.add(correction) }
+  }
+
   output = @offices[at].handle(input)
 
   // No office has forgotten anything, so what was true of votes and messages still is.
@@ -304,6 +353,7 @@ fn Cluster.step(edit self, at: OfficeId, input: Input) {
 fn Cluster.post(edit self, envelope: Envelope) {
   proved require is_true(@offices, envelope) and is_known(@submitted, envelope)
   proved require is_vouched(@offices, @sheets, @latest_beginnings, envelope)
+  proved require brings_targets(@catalog, @offices, envelope)
 
   @in_flight[@next_message] = envelope
   @next_message += 1

@@ -1,10 +1,21 @@
 import random
+import ./catalog { Content }
+
+// The first 40 corrections are originals. Then come 25 replacements, in lines of five, and five
+// withdrawals.
+fn content_of(c: Size) -> Content {
+  match c {
+    0..=39 => :original("")
+    40..=64 => :replacement(Size(c - 5), "")
+    else => :withdrawal(Size(c - 10))
+  }
+}
 
 // Runs a cluster, and judges each sheet by the spec's words. It goes by the events and by the
 // messages that it has seen, and keeps its own sets.
 type Observer {
   cluster: Cluster,
-  taken: List<Set<Int>>,  // What each office was given while it was up.
+  taken: List<Set<Int>>,  // What each office was given while it was up, and what that led to.
   seen: List<Set<Int>>,   // Those, and what was in the messages that reached it.
   // What each office's current sheet has to include: all that it held when it began, and every
   // sheet that had been issued by then.
@@ -15,7 +26,7 @@ type Observer {
 
 fn Observer.new(office_count: OfficeCount) -> Observer {
   Observer {
-    cluster: Cluster(office_count),
+    cluster: Cluster(office_count, List.filled_by(70, content_of)),
     taken: List.filled(office_count, Set<Int>()),
     seen: List.filled(office_count, Set<Int>()),
     due: List.filled(office_count, none),
@@ -28,8 +39,12 @@ fn Observer.apply(edit self, event: Event) {
   var proposed: List<Size>? = none
   match event {
     :submit(at, correction) => if @cluster.offices[at].is_up {
-      @taken[at].add(correction)
-      @seen[at].add(correction)
+      var next: Correction? = correction
+      while next is some(c) {
+        @taken[at].add(c)
+        @seen[at].add(c)
+        next = content_of(c).target()
+      }
     }
     :deliver(id) => {
       envelope = @cluster.in_flight.get(id) else panic("not in flight")
@@ -67,6 +82,9 @@ fn Observer.judge(edit self, sheet: Sheet) {
   expect @sheets.all(other => other.has_all(corrections) or corrections.has_all(other))
   expect @due[sheet.issuer] is some(due) and corrections.has_all(due)
   expect corrections.all(c => @taken.any(taken => taken.has(c)))
+  expect corrections.all(
+    c => content_of(Size(c)).target() is not some(named) or corrections.has(named)
+  )
   expect @acceptors.get(sheet.corrections.list()) is some(acceptors)
     and 2 * acceptors.size > @taken.size
   @due[sheet.issuer] = none

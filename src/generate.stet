@@ -1,6 +1,7 @@
 // Makes up a scenario from a seed.
 import cli
 import random
+import ./catalog { Content }
 import ./cluster { OfficeCount }
 import ./scenario { Scenario, Step, Time }
 
@@ -35,11 +36,12 @@ const fixes: List<Text> = [
 pub fn scenario_for(shape: Shape, seed: Int) -> Scenario {
   // This is a stream of its own, so that it has no bearing on what the network draws.
   var rng = random.stream(seed, 1)
-  var steps = List<Step>(), corrections = List<Text>()
+  var steps = List<Step>(), corrections = List<Content>()
 
   submission_times = List.filled_by(shape.corrections, _ => Time(rng.between(0, shape.span)))
   for correction, time in submission_times.sorted() {
-    corrections.push("{pick(edit rng, garments)} {101 + correction}: {pick(edit rng, fixes)}")
+    wording = "{pick(edit rng, garments)} {101 + correction}: {pick(edit rng, fixes)}"
+    corrections.push(:original(wording))
     steps.push(Step { time, office: rng.below(shape.offices), action: :submit(correction) })
   }
 

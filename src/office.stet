@@ -21,7 +21,7 @@ pub data Envelope { from: OfficeId, to: OfficeId, message: Message }
 pub fn Envelope.is_local(self) -> Bool { @from == @to }
 
 pub type Input =
-  | submit(Correction)
+  | submit(List<Correction>)  // These are taken at one moment, so no sheet begins between them.
   | receive(from: OfficeId, Message)
   | timeout  // The answers are overdue.
   | crash
@@ -78,6 +78,8 @@ pub fn Office.new(id: OfficeId, office_count: Size) -> Office {
 
   Office { id, office_count }
 }
+
+pub fn Office.holds_or_owes(self, c: Int) -> Bool { @held.has(c) or @owed.has(c) }
 
 pub spec fn Message.carries(self, c: Int) -> Bool {
   self is :propose(_, set) | :refuse(_, set) and set.has(c)
@@ -183,12 +185,14 @@ pub fn Office.handle(edit self, input: Input) -> Output {
 
   // It owes each correction that it takes until it issues a sheet that has it, and no longer.
   claim every c: Int {
-    is_taken = old @is_up and input is :submit(given) and given == c
+    is_taken = old @is_up and input is :submit(given) and given.any(one => one == c)
     is_issued = result.sheet is some(sheet) and sheet.corrections.has(c)
     @owed.has(c) == (((old @owed).has(c) or is_taken) and not is_issued)
   }
 
-  claim if input is :submit(c) and old @is_up { @owed.has(c) }
+  claim if input is :submit(given) and old @is_up {
+    every c in given { @owed.has(c) }
+  }
 
   claim if (old self).works_when_due() { @works_when_due() }
 
@@ -250,8 +254,8 @@ pub fn Office.handle(edit self, input: Input) -> Output {
   if not @is_up and input is not :restart { return Output {} }
 
   match input {
-    :submit(correction) => {
-      @owed.add(correction)
+    :submit(corrections) => {
+      for correction in corrections { @owed.add(correction) }
       Output { sends: @begin_if_due() }
     }
     :receive(from, :propose(round, proposal)) => {

@@ -21,7 +21,7 @@ fn proposals(round: Round, numbers: [Size], recipients: [OfficeId]) -> List<Enve
 // Returns office 0, which has proposed correction 7 in round 1 and accepted it itself.
 fn proposer(office_count: Size) -> Office {
   var office = Office(0, office_count)
-  _ = office.handle(:submit(7))
+  _ = office.handle(:submit([7]))
   _ = office.handle(:receive(0, :accept(1)))
   office
 }
@@ -29,7 +29,12 @@ fn proposer(office_count: Size) -> Office {
 test "a submission is proposed to every office, with all else that's held" {
   var office = Office(0, 3)
   _ = office.handle(:receive(2, :propose(1, set([5]))))
-  expect office.handle(:submit(7)) == Output { sends: proposals(1, [5, 7], [0, 1, 2]) }
+  expect office.handle(:submit([7])) == Output { sends: proposals(1, [5, 7], [0, 1, 2]) }
+}
+
+test "corrections that are taken together are proposed together" {
+  var office = Office(0, 3)
+  expect office.handle(:submit([7, 2])) == Output { sends: proposals(1, [2, 7], [0, 1, 2]) }
 }
 
 test "a sheet is issued when a majority accept, and half isn't a majority" {
@@ -60,7 +65,7 @@ test "a refusal enlarges the set, and an acceptance of the smaller set no longer
 
 test "a submission during an attempt waits for the next sheet" {
   var office = proposer(3)
-  expect office.handle(:submit(8)) == Output {}
+  expect office.handle(:submit([8])) == Output {}
 
   output = office.handle(:receive(1, :accept(1)))
   expect output.sheet?.corrections == set([7])
@@ -69,7 +74,7 @@ test "a submission during an attempt waits for the next sheet" {
 
 test "a waiting correction is left out of answers and further tries, until its sheet begins" {
   var office = proposer(3)
-  _ = office.handle(:submit(8))
+  _ = office.handle(:submit([8]))
   expect office.answer(1, set([7])) == :accept(1)
   expect office.answer(2, set([5])) == :refuse(2, set([7]))
   expect office.handle(:receive(1, :refuse(1, set([5])))).sends == proposals(2, [5, 7], [0, 1, 2])
@@ -80,7 +85,7 @@ test "a waiting correction is left out of answers and further tries, until its s
 
 test "a waiting correction needs no sheet of its own if a later try picks it up" {
   var office = proposer(3)
-  _ = office.handle(:submit(8))
+  _ = office.handle(:submit([8]))
   _ = office.handle(:receive(1, :refuse(1, set([8]))))
   _ = office.handle(:receive(0, :accept(2)))
 
@@ -96,7 +101,7 @@ test "a timeout asks again of just the offices that haven't answered" {
 test "an office that's down ignores everything, and then resumes in a new round" {
   var office = proposer(3)
   _ = office.handle(:crash)
-  expect office.handle(:submit(8)) == Output {}
+  expect office.handle(:submit([8])) == Output {}
   expect office.handle(:receive(1, :propose(1, set([7, 9])))) == Output {}
   expect office.handle(:restart).sends == proposals(2, [7], [0, 1, 2])
   expect office.handle(:receive(1, :accept(1))) == Output {}

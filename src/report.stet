@@ -49,7 +49,11 @@ pub fn chain_lines(scenario: Scenario, outcome: Outcome) -> List<Text> {
 
 // A reader sees corrections numbered from 1.
 fn label(scenario: Scenario, correction: Correction) -> Text {
-  "#{correction + 1} {scenario.corrections[correction]}"
+  match scenario.corrections[correction] {
+    :original(wording) => "#{correction + 1} {wording}"
+    :withdrawal(target) => "#{correction + 1} (withdraws #{target + 1})"
+    :replacement(target, wording) => "#{correction + 1} (replaces #{target + 1}) {wording}"
+  }
 }
 
 fn issue_note(scenario: Scenario, sheet: Sheet, time: Int) -> Text {

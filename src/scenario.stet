@@ -1,4 +1,5 @@
 // What happens to the offices from outside: submissions, crashes and restarts.
+import ./catalog { Catalog, leads_to, names }
 import ./office { Correction, OfficeId }
 
 // Simulated milliseconds since the start.
@@ -8,8 +9,8 @@ pub type Action = submit(Correction) | crash | restart
 pub data Step { time: Time, office: OfficeId, action: Action }
 
 pub data Scenario {
-  offices: List<Text>,      // Each office's name.
-  corrections: List<Text>,  // Each correction's wording.
+  offices: List<Text>,  // Each office's name.
+  corrections: Catalog,
   steps: List<Step>,
 } where offices.size >= 1
 
@@ -19,6 +20,19 @@ pub fn Scenario.steps_by_time(self) -> List<Step> {
   claim keeps_ties(result, @steps, (a, b) => a.time < b.time)
 
   @steps.sorted_by(step => step.time)
+}
+
+pub spec fn Scenario.submits(self, c: Int) -> Bool {
+  any step in @steps { step.action is :submit(given) and given == c }
+}
+
+// Whether notices name only corrections that some step submits.
+pub spec fn Scenario.submits_targets(self) -> Bool {
+  every notice: Int {
+    every c: Int {
+      if names(@corrections, notice, c) { @submits(c) }
+    }
+  }
 }
 
 // Whether an office is up after these steps, which are in the order that they happen.
@@ -31,10 +45,10 @@ pub spec fn is_up_after(steps: [Step], at: Int) -> Bool {
   }
 }
 
-// Whether the step at `index` submits `c` to an office that's up.
-pub spec fn is_taken(steps: [Step], index: Int, c: Int) -> Bool {
+// Whether the step at `index` submits `c`, or a notice that leads to it, to an office that's up.
+pub spec fn is_taken(catalog: Catalog, steps: [Step], index: Int, c: Int) -> Bool {
   steps.get(index) is some(step)
     and step.action is :submit(given)
-    and given == c
+    and leads_to(catalog, given, c)
     and is_up_after(steps[..index], step.office)
 }

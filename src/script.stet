@@ -5,6 +5,7 @@
 //     5 Lyon crashes
 //     200 Lyon restarts
 import unicode
+import ./catalog { Content }
 import ./office { Correction, OfficeId }
 import ./scenario { Action, Scenario, Step, Time }
 
@@ -49,7 +50,7 @@ pub fn parse(text: Str) -> Scenario {
   check_outages(steps)
   Scenario {
     offices: offices.keys(),
-    corrections: corrections.keys(),
+    corrections: corrections.keys().map(wording => Content.original(wording)),
     steps: steps.map(((_, step)) => step),
   }
 }

@@ -12,7 +12,7 @@ const example = """
 test "steps are sorted by time, and the same wording is the same correction" {
   expect parse(example) == Scenario {
     offices: ["Leeds", "Zürich"],
-    corrections: ["Coat #114:  cut two", "Skirt 7"],
+    corrections: [:original("Coat #114:  cut two"), :original("Skirt 7")],
     steps: [
       Step { time: 3, office: 1, action: :submit(0) },
       Step { time: 3, office: 0, action: :submit(1) },
@@ -35,7 +35,8 @@ test "corrections are numbered in the order they're first written, whatever thei
   }
 
   parsed = parse(text)
-  expect parsed.corrections == wordings and parsed.steps.size == submissions.size
+  expect parsed.corrections == wordings.map(wording => Content.original(wording))
+  expect parsed.steps.size == submissions.size
   for index, (time, garment) in submissions.sorted_by(((time, _)) => time) {
     step = parsed.steps[index]
     expect step.time == time and step.action is :submit(number) and wordings[number] == garment.name

@@ -3,6 +3,7 @@
 part proofs/simulation
 
 import random
+import ./catalog { is_complete, leads_to }
 import ./cluster { Cluster, Event, MessageId }
 import ./office { Answer, Correction, Envelope, Office, OfficeId, Round, Sheet }
 import ./scenario { Scenario, Step, Time, is_taken, is_up_after }
@@ -52,7 +53,8 @@ type Simulation {
 spec fn has_played(cluster: Cluster, steps: [Step], count: Int) -> Bool {
   0 <= count <= steps.size
     and (every c: Int {
-      cluster.submitted.has(c) == any index in 0..count { is_taken(steps, index, c) }
+      cluster.submitted.has(c)
+        == any index in 0..count { is_taken(cluster.catalog, steps, index, c) }
     })
     and every id, member in cluster.offices { member.is_up == is_up_after(steps[..count], id) }
 }
@@ -68,6 +70,8 @@ pub fn run(
   seed: Int,
   observe: fn(Int, Happening),
 ) -> Outcome {
+  proved require scenario.submits_targets()
+  claim result.cluster.catalog == scenario.corrections
   claim has_played(result.cluster, scenario.steps_by_time(), scenario.steps.size)
   claim result.cluster.offices.size == scenario.offices.size
   claim result.issue_times.size == result.cluster.sheets.size
@@ -81,20 +85,26 @@ pub fn run(
     }
   }
 
+  // No sheet has a notice without the correction that it names.
+  claim every sheet in result.cluster.sheets {
+    is_complete(scenario.corrections, sheet.corrections)
+  }
+
   // If a run ends with a majority up, each office that's up has issued all that it took.
   claim if has_majority_up(result.cluster) {
     every index, step in scenario.steps_by_time() {
-      if step.action is :submit(c)
-          and is_taken(scenario.steps_by_time(), index, c)
-          and is_up_after(scenario.steps_by_time(), step.office) {
-        result.cluster.has_issued(step.office, c)
+      every c: Int {
+        if is_taken(scenario.corrections, scenario.steps_by_time(), index, c)
+            and is_up_after(scenario.steps_by_time(), step.office) {
+          result.cluster.has_issued(step.office, c)
+        }
       }
     }
   }
 
   steps = scenario.steps_by_time()
   var simulation = Simulation {
-    cluster: Cluster(scenario.offices.size),
+    cluster: Cluster(scenario.offices.size, scenario.corrections),
     network,
     rng: random.new(seed),
     next_restart: first_restart(steps),

@@ -1,3 +1,4 @@
+import ./catalog { Content }
 import ./scenario { Action, Time }
 
 const perfect = Network { loss: 0, repeats: 0, max_delay: 1 }
@@ -5,7 +6,7 @@ const perfect = Network { loss: 0, repeats: 0, max_delay: 1 }
 fn scenario_of(office_count: Size, steps: [(Time, OfficeId, Action)]) -> Scenario {
   Scenario {
     offices: List.filled(office_count, "office"),
-    corrections: List.filled(10, "correction"),
+    corrections: List.filled(900, Content.original("correction")),
     steps: steps.map(((time, at, action)) => Step { time, office: at, action }),
   }
 }
@@ -66,6 +67,28 @@ test "an office that's down turns a submission away" {
   scenario = scenario_of(3, [(0, 1, :crash), (1, 1, :submit(4))])
   outcome = run(scenario, perfect, 1, (_, happening) => { last = happening })
   expect last == :turned_away(1, 4) and outcome.cluster.submitted.is_empty()
+}
+
+test "an office takes all that a notice leads to, at once and unannounced" {
+  // Office 2 is down, so it turns 1 away, and 0 is left waiting there.
+  steps: List<(Time, OfficeId, Action)> = [
+    (0, 2, :submit(0)),
+    (0, 2, :crash),
+    (1, 2, :submit(1)),
+    (5, 0, :submit(3)),
+  ]
+  scenario = Scenario {
+    ..scenario_of(3, steps),
+    corrections: [:original("a"), :replacement(0, "b"), :original("c"), :withdrawal(1)],
+  }
+
+  var played = 0
+  outcome = run(scenario, Network { ..perfect, max_delay: 50 }, 1, (_, happening) => {
+    if happening is :played(_) { played += 1 }
+  })
+
+  expect outcome.cluster.sheets.map(sheet => sheet.corrections.list()) == [[0, 1, 3]]
+  expect outcome.cluster.submitted.list() == [0, 1, 3] and played == 3
 }
 
 test "the network loses and repeats about as many messages as it's told to" {

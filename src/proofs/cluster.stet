@@ -55,6 +55,45 @@ spec fn is_known(submitted: Corrections, envelope: Envelope) -> Bool {
   }
 }
 
+// An office holds what each notice that it holds names, and proposes the two together. What an owed
+// notice names may have gone out on a sheet already, and then it's held and not owed.
+spec fn keeps_targets(catalog: Catalog, member: Office) -> Bool {
+  is_complete(catalog, member.held)
+    and (if member.attempt is some(attempt) { is_complete(catalog, attempt.proposal) })
+    and every notice: Int {
+      every c: Int {
+        if member.owed.has(notice) and names(catalog, notice, c) { member.holds_or_owes(c) }
+      }
+    }
+}
+
+// What each notice in `given` names is there too, unless the office that takes them has it.
+spec fn has_targets(catalog: Catalog, taker: Office, given: [Correction]) -> Bool {
+  every notice in given {
+    every c: Int {
+      if names(catalog, notice, c) { given.any(one => one == c) or taker.holds_or_owes(c) }
+    }
+  }
+}
+
+// A refusal can have a notice without what it names, but only if that was in the proposal, and so
+// its recipient holds it.
+spec fn brings_targets(catalog: Catalog, offices: [Office], envelope: Envelope) -> Bool {
+  if envelope.from >= offices.size or envelope.to >= offices.size { return false }
+  match envelope.message {
+    :propose(_, proposal) =>
+      is_complete(catalog, proposal) and contains(offices[envelope.from].held, proposal)
+    :accept(_) => true
+    :refuse(_, lacking) => every notice: Int {
+      every c: Int {
+        if lacking.has(notice) and names(catalog, notice, c) {
+          lacking.has(c) or offices[envelope.to].held.has(c)
+        }
+      }
+    }
+  }
+}
+
 // Two majorities share an office, and the sets that one office accepts nest.
 proof fn majorities_nest(offices: [Office], a: Sheet, b: Sheet) {
   require has_majority(offices, a), has_majority(offices, b)

@@ -3,7 +3,8 @@ part of simulation
 
 // Nothing has been submitted or dropped since `earlier`, and no office has crashed or restarted.
 spec fn is_undisturbed(cluster: Cluster, earlier: Cluster) -> Bool {
-  (every c: Int { cluster.submitted.has(c) == earlier.submitted.has(c) })
+  cluster.catalog == earlier.catalog
+    and (every c: Int { cluster.submitted.has(c) == earlier.submitted.has(c) })
     and cluster.keeps_debts(earlier)
     and cluster.offices.size == earlier.offices.size
     and every id, member in cluster.offices { member.is_up == earlier.offices[id].is_up }
@@ -17,11 +18,12 @@ spec fn follows_step(cluster: Cluster, earlier: Cluster, step: Step) -> Bool {
 
   was_up = earlier.offices[step.office].is_up
 
-  cluster.keeps_debts(earlier)
+  cluster.catalog == earlier.catalog
+    and cluster.keeps_debts(earlier)
     and (if was_up and step.action is :submit(c) { cluster.owes_or_has_issued(step.office, c) })
     and (every c: Int {
-      cluster.submitted.has(c)
-        == (earlier.submitted.has(c) or (was_up and step.action is :submit(given) and given == c))
+      is_given = step.action is :submit(given) and leads_to(cluster.catalog, given, c)
+      cluster.submitted.has(c) == (earlier.submitted.has(c) or (was_up and is_given))
     })
     and every id, member in cluster.offices {
       member.is_up
@@ -33,10 +35,11 @@ spec fn follows_step(cluster: Cluster, earlier: Cluster, step: Step) -> Bool {
     }
 }
 
-// Each office owes or has issued all that it took in the first `count` steps.
+// Each office owes or has issued all that was submitted to it while it was up, in the first `count`
+// steps.
 spec fn accounts_for(cluster: Cluster, steps: [Step], count: Int) -> Bool {
   every index, step in steps {
-    if index < count and step.action is :submit(c) and is_taken(steps, index, c) {
+    if index < count and step.action is :submit(c) and is_taken(cluster.catalog, steps, index, c) {
       cluster.owes_or_has_issued(step.office, c)
     }
   }
