@@ -112,6 +112,54 @@ test "a bad script exits with 1, and a bad command line with 2" with scenarios {
   })
 }
 
+test "a bad notice is a mistake in the script" with scenarios {
+  (steps, message) = each(
+    ("50 A submits hem 3 cm\n49 B withdraws #1", "line 3: no earlier step has that correction"),
+    (
+      "0 A submits hem 3 cm\n0 B withdraws #1\n9 C replaces #2 with hem 4 cm",
+      "line 4: a withdrawal can't be withdrawn or replaced",
+    ),
+    ("0 A replaces #1", "line 2: expected `withdraws #N`, or `replaces #N with` and a wording"),
+    (
+      "0 A retracts #1",
+      "line 2: expected `submits` and a correction, `withdraws`, `replaces`, or just `crashes` or "
+        + "`restarts`",
+    ),
+  )
+
+  with_tool(() => {
+    expect run_command("play - {perfect}", input: "offices A B C\n{steps}\n")
+      == CommandResult { exit_code: 1, stderr: "errata: {message}\n" }
+  })
+}
+
+test "a correction that was turned away is waiting once a notice brings it in" with scenarios {
+  input = """
+    offices A B
+    0 B crashes
+    1 B submits hem 3 cm
+    2 A replaces #1 with hem 4 cm
+    3 B withdraws #2
+    """
+  stdout = """
+         0 ms  B crashes
+         1 ms  B is down, and turns away #1 hem 3 cm
+         2 ms  A submits #2 (replaces #1) hem 4 cm
+         3 ms  B is down, and turns away #3 (withdraws #2)
+
+    On no sheet
+      #1 hem 3 cm (waiting for offices to restart)
+      #2 (replaces #1) hem 4 cm (waiting for offices to restart)
+      #3 (withdraws #2) (turned away by an office that was down)
+
+    0 sheets in 0 editions, with 0 of 3 corrections.
+
+    """
+  with_tool(() => {
+    expect run_command("play - {perfect}", input: input) == CommandResult { stdout }
+  })
+}
+
 test "a word that starts with # is refused as an office's name" with scenarios {
   two_down = "0 B crashes\n0 C crashes\n1 A submits Coat 114: cut two collars\n"
   (line, input) = each(

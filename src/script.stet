@@ -3,30 +3,43 @@
 //     offices Leeds Lyon Osaka
 //     0 Leeds submits Coat 114: cut two of the collar
 //     5 Lyon crashes
+//     90 Osaka replaces #1 with Coat 114: cut four of the collar
 //     200 Lyon restarts
 import unicode
 import ./catalog { Content }
 import ./office { Correction, OfficeId }
 import ./scenario { Action, Scenario, Step, Time }
 
-pub table Problem | message: LogLine {
-  no_offices      | "expected `offices` and the name of each"
-  hash_name       | "an office's name can't start with `#`, and a comment needs a line of its own"
-  repeated_office | "two offices have the same name"
-  bad_time        | "expected a time in whole milliseconds, from 0 to 2^56"
-  unknown_office  | "expected the name of one of the offices after the time"
-  bad_action      | "expected `submits` and a correction, or just `crashes` or `restarts`"
-  already_down    | "that office is already down"
-  already_up      | "that office isn't down"
+pub table Problem  | message: LogLine {
+  no_offices       | "expected `offices` and the name of each"
+  hash_name        | "an office's name can't start with `#`, and a comment needs a line of its own"
+  repeated_office  | "two offices have the same name"
+  bad_time         | "expected a time in whole milliseconds, from 0 to 2^56"
+  unknown_office   | "expected the name of one of the offices after the time"
+  bad_action       | "expected `submits` and a correction, `withdraws`, `replaces`, or just `crashes` or `restarts`"
+  bad_notice       | "expected `withdraws #N`, or `replaces #N with` and a wording"
+  unknown_target   | "no earlier step has that correction"
+  names_withdrawal | "a withdrawal can't be withdrawn or replaced"
+  already_down     | "that office is already down"
+  already_up       | "that office isn't down"
 }
 
 pub data Mistake { line: Int, problem: Problem }
+
+// The corrections that the lines so far have given.
+type Given {
+  numbers: Map<Content, Correction> = Map(),
+  contents: List<Content> = [],
+  first_times: List<Time> = [],  // The earliest time that any of those lines has for each.
+}
 
 // The steps come back in order of time, and those for one time in the order they were written.
 pub fn parse(text: Str) -> Scenario {
   claim if succeeds {
     every name in result.offices { not name.starts_with("#") }
   }
+
+  claim if succeeds { result.submits_targets() }
 
   var lines = List<(Int, Str)>()
   for index, written in text.lines() {
@@ -37,9 +50,9 @@ pub fn parse(text: Str) -> Scenario {
   (first_number, first) = lines.first() else fail Mistake { line: 1, problem: :no_offices }
   offices = parse_offices(first) catch problem { fail Mistake { line: first_number, problem } }
 
-  var corrections = Map<Text, Correction>(), steps = List<(Int, Step)>()
+  var given = Given {}, steps = List<(Int, Step)>()
   for (number, line) in lines[1..] {
-    step = parse_step(line, offices, edit corrections) catch problem {
+    step = parse_step(line, offices, edit given) catch problem {
       fail Mistake { line: number, problem }
     }
 
@@ -50,7 +63,7 @@ pub fn parse(text: Str) -> Scenario {
   check_outages(steps)
   Scenario {
     offices: offices.keys(),
-    corrections: corrections.keys().map(wording => Content.original(wording)),
+    corrections: given.contents,
     steps: steps.map(((_, step)) => step),
   }
 }
@@ -73,27 +86,61 @@ fn parse_offices(line: Str) -> Map<Text, OfficeId> {
   offices
 }
 
-// Gives a correction the next number, unless one with the same wording already has a number.
-fn parse_step(
-  line: Str,
-  offices: Map<Text, OfficeId>,
-  edit corrections: Map<Text, Correction>,
-) -> Step {
+fn parse_step(line: Str, offices: Map<Text, OfficeId>, edit given: Given) -> Step {
   (digits, after_time) = split_word(line)
   (name, after_name) = split_word(after_time)
-  (verb, wording) = split_word(after_name)
+  (verb, rest) = split_word(after_name)
 
   number = digits.to_u64() else fail Problem.bad_time
   time = Time.of(number) else fail Problem.bad_time
   at = offices.get(name) else fail Problem.unknown_office
-  action: Action = match (verb, wording.is_empty()) {
-    ("submits", false) => :submit(corrections.get_or_insert(wording, corrections.size))
+  action: Action = match (verb, rest.is_empty()) {
+    ("submits", false) => :submit(given.add(:original(rest), time))
+    ("withdraws" | "replaces", _) => :submit(given.add(parse_notice(verb, rest, time, given), time))
     ("crashes", true) => :crash
     ("restarts", true) => :restart
     else => fail Problem.bad_action
   }
 
   Step { time, office: at, action }
+}
+
+// Reads what follows `withdraws` or `replaces`.
+fn parse_notice(verb: Str, rest: Str, time: Time, given: Given) -> Content {
+  (number, after_number) = split_word(rest)
+  (link, wording) = split_word(after_number)
+
+  digits = number.strip_prefix("#") else fail Problem.bad_notice
+  if digits.is_empty() or not digits.bytes.all(byte => byte.is_digit()) { fail Problem.bad_notice }
+  match (verb, link, wording.is_empty()) {
+    ("withdraws", "", _) => :withdrawal(given.target(digits, time))
+    ("replaces", "with", false) => :replacement(given.target(digits, time), wording)
+    else => fail Problem.bad_notice
+  }
+}
+
+// Returns the correction that a notice at `time` names by these digits, which count from 1.
+fn Given.target(self, digits: Str, time: Time) -> Correction {
+  number = digits.to_int() else fail Problem.unknown_target
+  if not 1 <= number <= @contents.size { fail Problem.unknown_target }
+
+  target = number - 1
+  if @first_times[target] > time { fail Problem.unknown_target }
+  if @contents[target] is :withdrawal(_) { fail Problem.names_withdrawal }
+  target
+}
+
+// Gives a correction the next number, unless the same one already has a number.
+fn Given.add(edit self, content: Content, time: Time) -> Correction {
+  correction = @numbers.get_or_insert(content, @contents.size)
+  if correction == @contents.size {
+    @contents.push(content)
+    @first_times.push(time)
+  } else {
+    @first_times[correction] = min(@first_times[correction], time)
+  }
+
+  correction
 }
 
 // An office's crashes and restarts have to alternate. Each step comes with its line's number.

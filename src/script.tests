@@ -9,6 +9,18 @@ const example = """
   4 Zürich submits Skirt 7
   """
 
+const with_notices = """
+  offices A B
+  5 A submits hem
+  5 B withdraws #1
+  6 A replaces  #1\twith with  cuff
+  6 A submits withdraws #1
+  7 A withdraws #01
+  7 B replaces #1 with with  cuff
+  7 B replaces #1 with hem
+  7 B replaces #3 with hem
+  """
+
 test "steps are sorted by time, and the same wording is the same correction" {
   expect parse(example) == Scenario {
     offices: ["Leeds", "Zürich"],
@@ -21,6 +33,96 @@ test "steps are sorted by time, and the same wording is the same correction" {
       Step { time: 9, office: 0, action: :restart },
     ],
   }
+}
+
+test "the same verb, number and wording make the same notice" {
+  parsed = parse(with_notices)
+  expect parsed.corrections == [
+    :original("hem"),
+    :withdrawal(0),
+    :replacement(0, "with  cuff"),
+    :original("withdraws #1"),
+    :replacement(0, "hem"),
+    :replacement(2, "hem"),
+  ]
+
+  numbers: List<Correction> = [0, 1, 2, 3, 1, 2, 4, 5]
+  expect parsed.steps.map(step => step.action) == numbers.map(c => Action.submit(c))
+}
+
+test "a notice's form is checked before what it names" {
+  number = each("#1", "#2", "#9")
+  action = each(
+    "withdraws",
+    "withdraws 1",
+    "withdraws #",
+    "withdraws # 1",
+    "withdraws #+1",
+    "withdraws #-1",
+    "withdraws {number}x",
+    "withdraws {number} now",
+    "withdraws {number} with hem",
+    "replaces",
+    "replaces {number}",
+    "replaces {number} with",
+    "replaces {number} by hem",
+    "replaces {number} without hem",
+    "replaces 1 with hem",
+  )
+
+  expect parse("offices A\n0 A submits hem\n0 A withdraws #1\n0 A {action}") fails Mistake {
+    line: 4,
+    problem: :bad_notice,
+  }
+}
+
+test "a number that no line above gives is no earlier step's, whatever its size" {
+  number = each("0", "2", "3", "99999999999999999999")
+  expect parse(
+    "offices A\n0 A submits hem\n9 A withdraws #{number}\n0 A submits cuff"
+  ) fails Mistake { line: 3, problem: :unknown_target }
+}
+
+type Low = Size where it <= 3
+type Line = submits(Low) | withdraws(Low) | replaces(Low, Low)
+
+// Each line is tried after those that were accepted, and judged by looking through all of those.
+test "a notice is accepted just if a line above gives its correction in time, and it's no withdrawal" (
+  lines: List<(Low, Line)>,
+) {
+  var text = "offices A", above = List<(Low, Line)>(), numbered = List<Line>()
+  for (time, line) in lines {
+    longer = "{text}\n{time} A " + match line {
+      :submits(wording) => "submits {wording}"
+      :withdraws(c) => "withdraws #{c + 1}"
+      :replaces(c, wording) => "replaces #{c + 1} with {wording}"
+    }
+
+    var expected: Problem? = none
+    if line is :withdraws(c) | :replaces(c, _) {
+      if not above.any(((at, given)) => at <= time and numbered.get(c) == given) {
+        expected = :unknown_target
+      } else if numbered[c] is :withdraws(_) {
+        expected = :names_withdrawal
+      }
+    }
+
+    parsed = parse(longer) catch mistake {
+      expect mistake.line == above.size + 2 and expected == mistake.problem
+      continue
+    }
+
+    text = longer
+    above.push((time, line))
+    numbered.push_unique(line)
+    expect expected is none and parsed.corrections.size == numbered.size
+  }
+}
+
+test "a correction's earliest time above counts, and a repeated notice is checked again" {
+  text = "offices A\n9 A submits hem\n5 A submits hem\n7 A submits hem\n5 A withdraws #1"
+  expect parse(text).corrections.size == 2
+  expect parse("{text}\n4 A withdraws #1") fails Mistake { line: 6, problem: :unknown_target }
 }
 
 type Garment = skirt | coat | robe | cape
@@ -119,7 +221,7 @@ test "only a submission has a wording" {
 }
 
 test "a damaged script is refused, or names only what exists" (position: u16, new_byte: u8?) {
-  var bytes = copy example.bytes
+  var bytes = copy each(example, with_notices).bytes
   index = Int(position) % bytes.size
   if new_byte is some(byte) { bytes[index] = byte } else { bytes.truncate(index) }
 
