@@ -4,11 +4,13 @@ import ./chain
 import ./office { Correction, Corrections, Envelope, Sheet }
 import ./scenario { Scenario }
 import ./simulation { Happening, Outcome }
+import ./standing
 
 // Returns the lines that show the chain, oldest first, and then any corrections that aren't on it.
 pub fn chain_lines(scenario: Scenario, outcome: Outcome) -> List<Text> {
   sheets = outcome.cluster.sheets
   editions = chain.editions(sheets)
+  strikes = standing.first_strikes(scenario.corrections, editions)
 
   var lines = List<Text>(), issued = BitSet.new()
   for index, edition in editions {
@@ -22,6 +24,7 @@ pub fn chain_lines(scenario: Scenario, outcome: Outcome) -> List<Text> {
       issued.add(correction)
     }
 
+    for correction in strikes[index] { lines.push("  strikes out {label(scenario, correction)}") }
     lines.push("")
   }
 
