@@ -525,3 +525,71 @@ test "what follows submits is never a notice, and a correction is struck out onl
     expect run_command("play - {perfect} --timeline off", input: input) == CommandResult { stdout }
   })
 }
+
+test "the newest edition's rivals follow it" with scenarios {
+  input = """
+    offices A B C
+    0 A submits hem 3 cm
+    10 A replaces #1 with hem 4 cm
+    10 B replaces #1 with hem 5 cm
+    50 C replaces #2 with hem 3 cm
+    """
+  stdout = """
+    Edition 1: 1 correction
+      issued by A at 2 ms on try 1, accepted by A, B
+      + #1 hem 3 cm
+
+    Edition 2: 3 corrections
+      issued by A at 14 ms on try 2, accepted by A, B
+      issued by B at 14 ms on try 2, accepted by A, B
+      + #2 (replaces #1) hem 4 cm
+      + #3 (replaces #1) hem 5 cm
+      strikes out #1 hem 3 cm
+
+    Edition 3: 4 corrections
+      issued by C at 52 ms on try 1, accepted by A, C
+      + #4 (replaces #2) hem 3 cm
+      strikes out #2 (replaces #1) hem 4 cm
+
+    Rival replacements
+      of #1: #3, #4
+
+    4 sheets in 3 editions, with 4 of 4 corrections.
+
+    """
+  with_tool(() => {
+    expect run_command("play - {perfect} --timeline off", input: input) == CommandResult { stdout }
+  })
+}
+
+test "rivals go by their originals' numbers, and come before what's on no sheet" with scenarios {
+  input = """
+    offices A
+    0 A submits hem
+    0 A submits cuff
+    0 A replaces #2 with wide cuff
+    0 A replaces #2 with no cuff
+    0 A replaces #1 with deep hem
+    0 A replaces #1 with raw hem
+    0 A replaces #2 with lace cuff
+    5 A crashes
+    6 A withdraws #5
+    """
+  ending = """
+      strikes out #1 hem
+      strikes out #2 cuff
+
+    Rival replacements
+      of #1: #5, #6
+      of #2: #3, #4, #7
+
+    On no sheet
+      #8 (withdraws #5) (turned away by an office that was down)
+
+    2 sheets in 2 editions, with 7 of 8 corrections.
+
+    """
+  with_tool(() => {
+    expect run_command("play -", input: input).stdout.ends_with(ending)
+  })
+}

@@ -4,7 +4,7 @@ import ./chain
 import ./office { Correction, Corrections, Envelope, Sheet }
 import ./scenario { Scenario }
 import ./simulation { Happening, Outcome }
-import ./standing
+import ./standing { Rivals }
 
 // Returns the lines that show the chain, oldest first, and then any corrections that aren't on it.
 pub fn chain_lines(scenario: Scenario, outcome: Outcome) -> List<Text> {
@@ -28,6 +28,10 @@ pub fn chain_lines(scenario: Scenario, outcome: Outcome) -> List<Text> {
     lines.push("")
   }
 
+  // By now `issued` is the newest edition.
+  rivals = standing.on_sheet(scenario.corrections, issued).rivals
+  if not rivals.is_empty() { lines.append(rival_lines(rivals) + [""]) }
+
   if issued.count() < scenario.corrections.size {
     lines.push("On no sheet")
     for correction in 0..scenario.corrections.size {
@@ -47,6 +51,15 @@ pub fn chain_lines(scenario: Scenario, outcome: Outcome) -> List<Text> {
   totals = "{sheets.size.with_noun("sheet")} in {editions.size.with_noun("edition")}"
   share = "{issued.count().with_commas()} of {scenario.corrections.size.with_noun("correction")}"
   lines.push("{totals}, with {share}.")
+  lines
+}
+
+fn rival_lines(rivals: [Rivals]) -> List<Text> {
+  var lines: List<Text> = ["Rival replacements"]
+  for group in rivals {
+    lines.push("  of #{group.original + 1}: {group.replacements.map(c => "#{c + 1}").join(", ")}")
+  }
+
   lines
 }
 

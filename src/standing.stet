@@ -1,11 +1,106 @@
 // What the notices on a sheet do to its corrections.
 import bitset { BitSet }
-import ./catalog { Catalog, names }
+import ./catalog { Catalog, leads_to, names }
 import ./chain { Edition }
-import ./office { Correction, Corrections }
+import ./office { Correction, Corrections, contains }
+
+// Each list goes by number. Withdrawals are in none of them.
+pub data Standing { in_force: List<Correction>, struck_out: List<Correction>, rivals: List<Rivals> }
+
+// The replacements in force that go back to one original, where there are several.
+pub data Rivals { original: Correction, replacements: List<Correction> }
+
+spec fn is_struck_out(catalog: Catalog, sheet: Corrections, c: Int) -> Bool {
+  sheet.has(c) and any notice: Int { sheet.has(notice) and names(catalog, notice, c) }
+}
+
+spec fn goes_back_to(catalog: Catalog, replacement: Int, original: Int) -> Bool {
+  catalog.get(replacement) is some(:replacement(_, _))
+    and catalog.get(original) is some(:original(_))
+    and leads_to(catalog, replacement, original)
+}
+
+// Whether `rivals` groups just those of `in_force` that share their original with another.
+spec fn are_rivals(catalog: Catalog, in_force: [Correction], rivals: [Rivals]) -> Bool {
+  (every group in rivals {
+    group.replacements.size >= 2
+      and group.replacements[0] != group.replacements[1]
+      and every c: Correction {
+        group.replacements.has(c) == (in_force.has(c) and goes_back_to(catalog, c, group.original))
+      }
+  })
+    and every a in in_force {
+      every b in in_force {
+        every original: Int {
+          if a != b and goes_back_to(catalog, a, original) and goes_back_to(catalog, b, original) {
+            any group in rivals { group.original == original }
+          }
+        }
+      }
+    }
+}
 
 spec fn is_named(catalog: Catalog, corrections: [Correction], c: Int) -> Bool {
   any notice in corrections { names(catalog, notice, c) }
+}
+
+pub fn on_sheet(catalog: Catalog, sheet: Corrections) -> Standing {
+  claim every c: Correction { result.struck_out.has(c) == is_struck_out(catalog, sheet, c) }
+  claim every c: Correction {
+    result.in_force.has(c)
+      == (sheet.has(c)
+        and not is_struck_out(catalog, sheet, c)
+        and catalog.get(c) is not some(:withdrawal(_)))
+  }
+
+  claim are_rivals(catalog, result.in_force, result.rivals)
+
+  corrections = sheet.list()
+  var struck = BitSet.new()
+  _ = strike_out(catalog, corrections, edit struck)
+  in_force = corrections.filter(c => not struck.has(c) and catalog[c] is not :withdrawal(_))
+  struck_out = corrections.filter(c => struck.has(c))
+  Standing { rivals: rivals_among(catalog, in_force), in_force, struck_out }
+}
+
+// A correction that's struck out on a sheet is never in force on a newer one.
+pub proof fn stays_struck_out(
+  catalog: Catalog,
+  older: Corrections,
+  newer: Corrections,
+  c: Correction,
+) {
+  require contains(newer, older)
+  claim if on_sheet(catalog, older).struck_out.has(c) {
+    not on_sheet(catalog, newer).in_force.has(c)
+  }
+}
+
+fn rivals_among(catalog: Catalog, in_force: [Correction]) -> List<Rivals> {
+  claim are_rivals(catalog, in_force, result)
+
+  originals = originals_in(catalog)
+  var groups = List.filled(catalog.size, List<Correction>())
+  for c in in_force {
+    if catalog[c] is :replacement(_, _) { groups[originals[c]].push(c) }
+  }
+
+  var rivals = List<Rivals>()
+  for original, replacements in groups {
+    if replacements.size >= 2 { rivals.push(Rivals { original, replacements }) }
+  }
+
+  rivals
+}
+
+// Returns the original that each correction goes back to. An original's is itself.
+fn originals_in(catalog: Catalog) -> List<Correction> {
+  var originals = List<Correction>()
+  for c, content in catalog {
+    originals.push(if content.target() is some(target) { originals[target] } else { c })
+  }
+
+  originals
 }
 
 // Returns, for each edition, the corrections that it's the first to strike out, by number.
