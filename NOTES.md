@@ -38,5 +38,5 @@ A notice is a correction that withdraws or replaces another, and all of these co
 - A comment may not follow the offices' names. A word on that line that starts with `#` is a mistake, and if the line also repeats a name, the mistake further left is reported. A `#` later in a name, or anywhere in a wording, is ordinary text, and nothing else marks a comment.
 - `random` restarts every office that it crashes, within `--span`.
 - `random --notices` turns some of the same submissions into notices, and changes no time, office or crash. The first correction is never a notice, and no two notices are the same.
-- `--edition` takes `newest` or digits. A number from 1 that's past the last edition, however large, is no such edition and not a bad option. So is `newest` in a run with no sheets.
+- For `--edition`, a number that's past the last edition, however large, is no such edition and not a bad option. So is `newest` in a run with no sheets.
 - A tab in a script is printed as a space, and any other control character as U+FFFD.

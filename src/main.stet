@@ -15,6 +15,7 @@ data Options {
   repeats: Percent = 5,               // percent of messages that arrive again
   max_delay: Delay = 20,              // the most milliseconds that a message takes
   timeline: report.Detail = :events,  // how much of the run to show above the chain
+  edition: report.EditionName?,       // print only this edition, whole: a number or `newest`
   command: Command,
 }
 
@@ -22,7 +23,9 @@ type Command =
   | random(generate.Shape)        // make up submissions, crashes and restarts
   | play(script: cli.FileOrDash)  // play those in a script
 
-Options is cli.Cli { timeline as "--timeline", command as "COMMAND" }
+Options is cli.Cli {
+  timeline as "--timeline", edition as "--edition N", command as "COMMAND"
+}
 
 type NotText {}
 
@@ -51,13 +54,19 @@ fn main() -> u8 {
   }
 
   network = Network { loss: options.loss, repeats: options.repeats, max_delay: options.max_delay }
+  detail: report.Detail = if options.edition is none { options.timeline } else { :off }
   outcome = simulation.run(scenario, network, options.seed, (time, happening) => {
-    if report.timeline_line(scenario, options.timeline, time, happening) is some(line) {
-      print_line(line)
-    }
+    if report.timeline_line(scenario, detail, time, happening) is some(line) { print_line(line) }
   })
 
-  if options.timeline is not :off and not scenario.steps.is_empty() { print_line("") }
+  if options.edition is some(name) {
+    lines = report.edition_lines(scenario, outcome, name)
+      else return io.report(1, "errata: this run has no such edition")
+    for line in lines { print_line(line) }
+    return 0
+  }
+
+  if detail is not :off and not scenario.steps.is_empty() { print_line("") }
   for line in report.chain_lines(scenario, outcome) { print_line(line) }
   0
 }

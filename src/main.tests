@@ -593,3 +593,93 @@ test "rivals go by their originals' numbers, and come before what's on no sheet"
     expect run_command("play -", input: input).stdout.ends_with(ending)
   })
 }
+
+test "the newest edition is printed whole" with scenarios {
+  input = """
+    offices Leeds Lyon Osaka
+    0 Leeds submits cut two collars
+    10 Lyon submits the hem allowance is 3 cm
+    100 Leeds withdraws #1
+    200 Lyon replaces #2 with the hem allowance is 4 cm
+    300 Osaka submits cut two collars
+    """
+  stdout = """
+    Edition 4: 4 corrections, 1 in force
+      #4 (replaces #2) the hem allowance is 4 cm
+
+    Struck out
+      #1 cut two collars
+      #2 the hem allowance is 3 cm
+
+    """
+  with_tool(() => {
+    expect run_command("play - {perfect} --edition newest", input: input)
+      == CommandResult { stdout }
+  })
+}
+
+test "an older edition is printed whole, with its own rivals last" with scenarios {
+  input = """
+    offices A B C
+    0 A submits hem 3 cm
+    10 A replaces #1 with hem 4 cm
+    10 B replaces #1 with hem 5 cm
+    50 C replaces #2 with hem 3 cm
+    90 A withdraws #3
+    """
+  stdout = """
+    Edition 3: 4 corrections, 2 in force
+      #3 (replaces #1) hem 5 cm
+      #4 (replaces #2) hem 3 cm
+
+    Struck out
+      #1 hem 3 cm
+      #2 (replaces #1) hem 4 cm
+
+    Rival replacements
+      of #1: #3, #4
+
+    """
+  with_tool(() => {
+    expect run_command("play - {perfect} --edition 3", input: input) == CommandResult { stdout }
+  })
+}
+
+test "an edition is all that's printed, whatever the timeline, and empty blocks are left out"
+    with scenarios {
+  timeline = each("off", "events", "messages")
+  (edition, stdout) = each(
+    ("1", "Edition 1: 1 correction, 1 in force\n  #1 a\u{fffd}\n"),
+    ("+01", "Edition 1: 1 correction, 1 in force\n  #1 a\u{fffd}\n"),
+    ("2", "Edition 2: 2 corrections, 0 in force\n\nStruck out\n  #1 a\u{fffd}\n"),
+  )
+
+  input = "offices A B\n0 A submits a\u{1b}\n50 B withdraws #1"
+  with_tool(() => {
+    expect run_command("play - {perfect} --timeline {timeline} --edition {edition}", input: input)
+      == CommandResult { stdout }
+  })
+}
+
+test "an edition that the run doesn't have exits with 1" with scenarios {
+  command = each(
+    "play - --edition 2",
+    "play - --edition 99999999999999999999",
+    "random --corrections 0 --edition 1",
+    "random --corrections 0 --edition newest",
+  )
+
+  with_tool(() => {
+    expect run_command(command, input: "offices A\n0 A submits hem")
+      == CommandResult { exit_code: 1, stderr: "errata: this run has no such edition\n" }
+  })
+}
+
+test "an edition that's neither newest nor a whole number from 1 is a bad option" with scenarios {
+  value = each("", "0", "00", "-1", "+", "++1", "1.5", "#1", "1st", "Newest", "oldest")
+  with_tool(() => {
+    result = run_command("random --edition={value}")
+    expect result.exit_code == 2 and result.stdout.is_empty()
+    expect result.stderr.contains("must be `newest` or a whole number from 1")
+  })
+}

@@ -1,6 +1,6 @@
 // Words a run for a reader.
 import bitset { BitSet }
-import ./chain
+import ./chain { Edition }
 import ./office { Correction, Corrections, Envelope, Sheet }
 import ./scenario { Scenario }
 import ./simulation { Happening, Outcome }
@@ -14,7 +14,7 @@ pub fn chain_lines(scenario: Scenario, outcome: Outcome) -> List<Text> {
 
   var lines = List<Text>(), issued = BitSet.new()
   for index, edition in editions {
-    lines.push("Edition {index + 1}: {edition.size.with_noun("correction")}")
+    lines.push(heading(index + 1, edition))
     for at in edition.sheets {
       lines.push("  {issue_note(scenario, sheets[at], outcome.issue_times[at])}")
     }
@@ -52,6 +52,42 @@ pub fn chain_lines(scenario: Scenario, outcome: Outcome) -> List<Text> {
   share = "{issued.count().with_commas()} of {scenario.corrections.size.with_noun("correction")}"
   lines.push("{totals}, with {share}.")
   lines
+}
+
+// A number is kept as it was written, since one that's too large for an Int is still a number.
+pub type EditionName = Text
+  where it == "newest" or is_number_from_one(it), "must be `newest` or a whole number from 1"
+
+fn is_number_from_one(text: Str) -> Bool {
+  digits = text.trim_prefix("+").bytes
+  digits.all(byte => byte.is_digit()) and digits.any(byte => byte != '0')
+}
+
+// Returns the lines that show one edition whole, or none if the run has no such edition.
+pub fn edition_lines(scenario: Scenario, outcome: Outcome, name: EditionName) -> List<Text>? {
+  sheets = outcome.cluster.sheets
+  editions = chain.editions(sheets)
+  number = if name == "newest" { Int(editions.size) } else { try name.to_int() }
+  edition = try editions.get(number - 1)
+  whole = standing.on_sheet(scenario.corrections, sheets[edition.sheets[0]].corrections)
+
+  var lines = List<Text>()
+  lines.push("{heading(number, edition)}, {whole.in_force.size.with_commas()} in force")
+  for correction in whole.in_force { lines.push("  {label(scenario, correction)}") }
+
+  if not whole.struck_out.is_empty() { lines.append(["", "Struck out"]) }
+  for correction in whole.struck_out { lines.push("  {label(scenario, correction)}") }
+
+  if not whole.rivals.is_empty() {
+    lines.push("")
+    lines.append(rival_lines(whole.rivals))
+  }
+
+  lines
+}
+
+fn heading(number: Int, edition: Edition) -> Text {
+  "Edition {number}: {edition.size.with_noun("correction")}"
 }
 
 fn rival_lines(rivals: [Rivals]) -> List<Text> {
