@@ -1,13 +1,17 @@
 // Makes up a scenario from a seed.
 import cli
 import random
-import ./catalog { Content }
+import ./catalog { Catalog, Content }
 import ./cluster { OfficeCount }
+import ./office { Correction }
 import ./scenario { Scenario, Step, Time }
+
+pub type Share = Int where 0 <= it <= 100
 
 pub data Shape {
   offices: OfficeCount = 5,  // how many offices there are
   corrections: Size = 10,    // how many corrections are submitted
+  notices: Share = 0,        // percent of them that withdraw or replace another
   crashes: Size = 3,         // how many times an office crashes and restarts
   span: Time = 200,          // the milliseconds within which all that happens
 }
@@ -34,14 +38,15 @@ const fixes: List<Text> = [
 
 // Every step falls within the span, and every office that crashes restarts.
 pub fn scenario_for(shape: Shape, seed: Int) -> Scenario {
+  claim result.submits_targets()
+
   // This is a stream of its own, so that it has no bearing on what the network draws.
   var rng = random.stream(seed, 1)
-  var steps = List<Step>(), corrections = List<Content>()
+  var steps = List<Step>(), wordings = List<Text>()
 
   submission_times = List.filled_by(shape.corrections, _ => Time(rng.between(0, shape.span)))
   for correction, time in submission_times.sorted() {
-    wording = "{pick(edit rng, garments)} {101 + correction}: {pick(edit rng, fixes)}"
-    corrections.push(:original(wording))
+    wordings.push("{pick(edit rng, garments)} {101 + correction}: {pick(edit rng, fixes)}")
     steps.push(Step { time, office: rng.below(shape.offices), action: :submit(correction) })
   }
 
@@ -59,7 +64,31 @@ pub fn scenario_for(shape: Shape, seed: Int) -> Scenario {
   }
 
   steps.sort_by(step => step.time)
+  corrections = with_notices(wordings, shape.notices, seed)
   Scenario { offices: List.filled_by(shape.offices, office_name), corrections, steps }
+}
+
+// Makes a correction of each wording. They're submitted in this order, so a notice can name any
+// earlier one but a withdrawal.
+fn with_notices(wordings: [Text], share: Share, seed: Int) -> Catalog {
+  claim result.size == wordings.size
+
+  // With a stream of its own, the share of notices changes nothing else in the scenario.
+  var rng = random.stream(seed, 2)
+  var contents = List<Content>(), targets = List<Correction>(), withdrawn = Set<Correction>()
+  for correction, wording in wordings {
+    var content = Content.original(wording)
+    if rng.below(100) < share and rng.choice(targets) is some(target) {
+      // Nothing is withdrawn twice, since that would be the same notice under two numbers.
+      is_withdrawal = rng.below(2) == 0 and withdrawn.add(target)
+      content = if is_withdrawal { :withdrawal(target) } else { :replacement(target, wording) }
+    }
+
+    if content is not :withdrawal(_) { targets.push(correction) }
+    contents.push(content)
+  }
+
+  contents
 }
 
 fn pick(edit rng: random.Rng, choices: [Text]) -> Text { choices[rng.below(choices.size)] }

@@ -683,3 +683,88 @@ test "an edition that's neither newest nor a whole number from 1 is a bad option
     expect result.stderr.contains("must be `newest` or a whole number from 1")
   })
 }
+
+test "the share of notices is from 0 to 100, and 0 by default" with scenarios {
+  with_tool(() => {
+    expect run_command("random --notices 0") == run_command("random")
+    stdout = run_command("random --notices 100").stdout
+    expect stdout.contains("(withdraws #") and stdout.contains("(replaces #")
+    for share in ["101", "-1"] {
+      expect run_command("random --notices {share}").exit_code == 2
+    }
+  })
+}
+
+// Reads the number that a label names, as in "#4 (replaces #2) …".
+fn named_in(label: Str) -> Int? {
+  [_, "(withdraws" | "(replaces", named, ..] = label.words().list() else return none
+  number(named.trim_suffix(")"))
+}
+
+// Works out a sheet's rivals from its labels, by following each replacement back.
+fn rivals_by_hand(labels: Map<Int, Text>, in_force: [Int]) -> Text {
+  var groups = Map<Int, List<Text>>()
+  for n in in_force {
+    var original = n
+    while named_in(labels.get(original) else panic("a notice is alone")) is some(named) {
+      original = named
+    }
+
+    if original != n { groups.get_or_insert(original, []).push("#{n}") }
+  }
+
+  var lines = ""
+  for (original, rivals) in groups.map((n, group) => (n, group)).sorted() {
+    if rivals.size > 1 { lines.add("  of #{original}: {rivals.join(", ")}\n") }
+  }
+
+  if lines.is_empty() { "" } else { "\nRival replacements\n{lines}" }
+}
+
+// Adds up the chain's + lines as support staff would, and applies the ticket's rules to them.
+test "strikes, rivals and each whole edition follow from the printed differences" (
+  offices: Few,
+  seed: u32,
+) with scenarios {
+  command = "random --offices {offices} --seed {seed} --corrections 16 --notices 70 --span 900"
+  with_tool(() => {
+    stdout = run_command("{command} --timeline off").stdout
+    var labels = Map<Int, Text>(), struck_before = List<Int>(), editions = 0, rivals = ""
+    for paragraph in stdout.split_text("\n\n") {
+      if not paragraph.starts_with("Edition") { continue }
+      editions += 1
+      var strikes = ""
+      for line in paragraph.lines() {
+        if line.strip_prefix("  + ") is some(label) { labels[number(label.cut(' ').0)] = label }
+        if line.strip_prefix("  strikes out ") is some(label) { strikes.add("  {label}\n") }
+      }
+
+      named = Set.of(labels.values().filter_map(named_in))
+      expect named.all(n => labels.has(n))
+
+      struck = named.keys().sorted()
+      expect strikes == listing(labels, struck.filter(n => not struck_before.has(n)))
+      struck_before = struck
+
+      in_force = labels
+        .filter((n, label) => not named.has(n) and not label.contains("(withdraws"))
+        .keys()
+        .sorted()
+      rivals = rivals_by_hand(labels, in_force)
+      var whole = "{paragraph.lines()[0]}, {in_force.size} in force\n{listing(labels, in_force)}"
+      if not struck.is_empty() { whole.add("\nStruck out\n{listing(labels, struck)}") }
+      expect run_command("{command} --edition {editions}")
+        == CommandResult { stdout: whole + rivals }
+    }
+
+    expect if rivals.is_empty() {
+      not stdout.contains("Rival")
+    } else {
+      stdout.contains("{rivals}\n")
+    }
+  })
+}
+
+fn listing(labels: Map<Int, Text>, numbers: [Int]) -> Text {
+  numbers.map(n => "  {labels.get(n) else panic("no such label")}\n").join("")
+}
