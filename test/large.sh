@@ -28,3 +28,27 @@ awk 'BEGIN {
   }
 }' > script
 expect_totals 'with 20,000 of 20,000' play script
+
+# Each of 100,000 corrections replaces the last. They come `gap` ms apart, and those before number
+# `taken` go to an office that's down.
+replacements() {
+  awk -v gap="$1" -v taken="$2" 'BEGIN {
+    print "offices down 0 1 2"
+    print 0, "down crashes"
+    for (n = 1; n <= 100000; n++) {
+      print n * gap, (n < taken ? "down" : n % 3), (n == 1 ? "submits" : "replaces #" (n - 1) " with"), n
+    }
+  }' > script
+
+  expect_totals 'with 100,000 of 100,000' play script
+  [ "$(grep -c 'strikes out' out)" = 99999 ] || { echo "$*: wrong number of strikes"; exit 1; }
+
+  "$PROGRAM" play script --edition newest > out
+  head -n 1 out | grep -qF ': 100,000 corrections, 1 in force' || { head -n 1 out; exit 1; }
+}
+
+replacements 1000 1    # Each gets a sheet of its own.
+replacements 0 1       # Nearly all wait for their offices' second sheets.
+replacements 1 100000  # The last brings in all the others.
+
+expect_totals 'with 100,000 of 100,000' random --crashes 0 --corrections 100000 --notices 100
