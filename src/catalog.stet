@@ -26,6 +26,8 @@ pub spec fn names(catalog: Catalog, notice: Int, c: Int) -> Bool {
 
 // Whether `c` is `given`, or what that names, or what that names in turn.
 pub spec fn leads_to(catalog: Catalog, given: Int, c: Int) -> Bool {
+  decreases max(given, 0)
+
   given == c
     or (catalog.get(given) is some(:withdrawal(target) | :replacement(target, _))
       and leads_to(catalog, target, c))
@@ -37,5 +39,37 @@ pub spec fn is_complete(catalog: Catalog, set: Corrections) -> Bool {
     every c: Int {
       if set.has(notice) and names(catalog, notice, c) { set.has(c) }
     }
+  }
+}
+
+pub proof fn leads_further(catalog: Catalog, given: Int, notice: Int, c: Int) {
+  require leads_to(catalog, given, notice), names(catalog, notice, c)
+  decreases max(given, 0)
+  claim leads_to(catalog, given, c)
+
+  if given != notice and catalog[given].target() is some(target) {
+    leads_further(catalog, target, notice, c)
+  }
+}
+
+pub proof fn has_all_led_to(catalog: Catalog, set: Corrections, given: Int, c: Int) {
+  require is_complete(catalog, set), set.has(given), leads_to(catalog, given, c)
+  decreases max(given, 0)
+  claim set.has(c)
+
+  if given != c and catalog[given].target() is some(target) {
+    prove names(catalog, given, target)
+    has_all_led_to(catalog, set, target, c)
+  }
+}
+
+pub proof fn is_given_or_named(catalog: Catalog, given: Int, c: Int) {
+  require leads_to(catalog, given, c)
+  decreases max(given, 0)
+  claim given == c or any notice: Int { names(catalog, notice, c) }
+
+  if given != c and catalog[given].target() is some(target) {
+    prove names(catalog, given, target)
+    is_given_or_named(catalog, target, c)
   }
 }

@@ -3,7 +3,7 @@
 part proofs/cluster
 
 import bitset { BitSet }
-import ./catalog { Catalog, is_complete, leads_to, names }
+import ./catalog { Catalog, is_complete, leads_further, leads_to, names }
 import ./office {
   Answer, Correction, Corrections, Envelope, Input, Office, OfficeId, Sheet, contains, nest,
 }
@@ -246,6 +246,14 @@ pub fn Cluster.apply(edit self, event: Event) {
     :crash(at) => @step(at, :crash)
     :restart(at) => @step(at, :restart)
   }
+
+  prove every c: Int {
+    if event is :submit(at, given) and (old @offices)[at].is_up and leads_to(@catalog, given, c) {
+      @offices[at].holds_or_owes(c)
+    }
+  } by {
+    if event is :submit(at, given) { keeps_all_led_to(@catalog, @offices[at], given, c) }
+  }
 }
 
 // Returns a correction, what it names, and so on. An office that has a correction also has all that
@@ -257,6 +265,15 @@ fn to_take(catalog: Catalog, taker: Office, correction: Correction) -> List<Corr
 
   var taken: List<Correction> = [correction], last = correction
   while catalog[last].target() is some(target) and not taker.holds_or_owes(target) {
+    invariant taken.has(correction) and leads_to(catalog, correction, last)
+    invariant every c in taken { leads_to(catalog, correction, c) }
+    invariant every notice in taken {
+      every c: Int {
+        if notice != last and names(catalog, notice, c) { taken.any(one => one == c) }
+      }
+    }
+
+    proof leads_further(catalog, correction, last, target)
     taken.push(target)
     last = target
   }
@@ -297,7 +314,13 @@ fn Cluster.step(edit self, at: OfficeId, input: Input) {
 
   spec before = @offices
   if input is :submit(corrections) {
-    for correction in corrections { @submitted.add(correction) }
+    for done, correction in corrections {
+      invariant every c: Int {
+        @submitted.has(c) == ((old @submitted).has(c) or corrections[..done].any(one => one == c))
+      }
+
+      @submitted.add(correction)
+    }
   }
 
   output = @offices[at].handle(input)
@@ -309,6 +332,14 @@ fn Cluster.step(edit self, at: OfficeId, input: Input) {
   prove contains(@submitted, @offices[at].held)
   prove every envelope in output.sends { is_known(@submitted, envelope) } by {
     sends_what_it_holds(@submitted, @offices[at], envelope, input)
+  }
+
+  prove is_complete(@catalog, @submitted)
+  prove is_complete(@catalog, @offices[at].held)
+  prove keeps_targets(@catalog, @offices[at])
+  prove every _, envelope in @in_flight { brings_targets(@catalog, @offices, envelope) }
+  prove every envelope in output.sends { brings_targets(@catalog, @offices, envelope) } by {
+    sends_targets(@catalog, @offices, at, envelope, input)
   }
 
   if output.sheet is some(sheet) {
@@ -325,8 +356,10 @@ fn Cluster.step(edit self, at: OfficeId, input: Input) {
       later_contains_earlier(@offices, @sheets, index, sheet, @latest_beginnings[at])
     }
 
+    prove covers(sheet.corrections, @latest_beginnings[at])
     @sheets.push(sheet)
     @sheet_beginnings = proof_only(@sheet_beginnings + [@latest_beginnings[at]])
+    prove every index, issued in @sheets { covers(issued.corrections, @sheet_beginnings[index]) }
   }
 
   @latest_beginnings = proof_only(
@@ -339,6 +372,16 @@ fn Cluster.step(edit self, at: OfficeId, input: Input) {
 
   prove every _, envelope in @in_flight {
     is_vouched(@offices, @sheets, @latest_beginnings, envelope)
+  } by {
+    stays_vouched(
+      before,
+      @offices,
+      old @sheets,
+      @sheets,
+      old @latest_beginnings,
+      @latest_beginnings,
+      envelope,
+    )
   }
 
   prove every envelope in output.sends {

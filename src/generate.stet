@@ -4,7 +4,7 @@ import random
 import ./catalog { Catalog, Content }
 import ./cluster { OfficeCount }
 import ./office { Correction }
-import ./scenario { Scenario, Step, Time }
+import ./scenario { Scenario, Step, Time, submit_all }
 
 pub type Share = Int where 0 <= it <= 100
 
@@ -46,6 +46,8 @@ pub fn scenario_for(shape: Shape, seed: Int) -> Scenario {
 
   submission_times = List.filled_by(shape.corrections, _ => Time(rng.between(0, shape.span)))
   for correction, time in submission_times.sorted() {
+    invariant wordings.size == correction and submit_all(steps, wordings.size)
+
     wordings.push("{pick(edit rng, garments)} {101 + correction}: {pick(edit rng, fixes)}")
     steps.push(Step { time, office: rng.below(shape.offices), action: :submit(correction) })
   }
@@ -58,12 +60,17 @@ pub fn scenario_for(shape: Shape, seed: Int) -> Scenario {
   }
 
   for at, times in turns {
+    invariant submit_all(steps, wordings.size)
+
     for turn, time in times.sorted() {
+      invariant submit_all(steps, wordings.size)
+
       steps.push(Step { time, office: at, action: if turn % 2 == 0 { :crash } else { :restart } })
     }
   }
 
   steps.sort_by(step => step.time)
+  prove submit_all(steps, wordings.size)
   corrections = with_notices(wordings, shape.notices, seed)
   Scenario { offices: List.filled_by(shape.offices, office_name), corrections, steps }
 }
@@ -88,6 +95,7 @@ fn with_notices(wordings: [Text], share: Share, seed: Int) -> Catalog {
     contents.push(content)
   }
 
+  // allow(slow-guard): This runs once.
   contents
 }
 

@@ -151,8 +151,9 @@ pub spec fn Office.may_send(self, envelope: Envelope, input: Input) -> Bool {
       and round == asked
       and @accepted.has(proposal)
       and contains(proposal, @held)
-    :refuse(_, lacking) =>
-      input is :receive(from, _) and envelope.to == from and contains(@held, lacking)
+    :refuse(_, lacking) => input is :receive(from, :propose(_, proposal))
+      and envelope.to == from
+      and every c: Int { lacking.has(c) == (@held.has(c) and not proposal.has(c)) }
   }
 }
 
@@ -204,6 +205,9 @@ pub fn Office.handle(edit self, input: Input) -> Output {
       contains(now.proposal, @held) and contains(now.proposal, @owed)
     }
   }
+
+  // It begins in a new round, so no earlier answer counts for it.
+  claim if @has_just_begun(old self, result.sheet is not none) { @round > old @round }
 
   // Each try proposes all that the office holds, and so all that its peers have said it lacks.
   claim if @attempt is some(now) and @round != old @round { contains(now.proposal, @held) }
@@ -315,6 +319,14 @@ fn Office.propose(edit self, tries: Int) -> List<Envelope> {
 // Addresses the proposal to each office that hasn't answered it. That includes this one, which
 // votes by the same rule as its peers.
 fn Office.ask_for_answers(self) -> List<Envelope> {
+  claim if @attempt is some(attempt) {
+    every peer, answer in attempt.answers {
+      if answer is :waiting {
+        any envelope in result { envelope.to == peer and envelope.message is :propose(_, _) }
+      }
+    }
+  }
+
   attempt = @attempt else return []
   var sends = List<Envelope>()
   for to, answer in attempt.answers {

@@ -26,6 +26,13 @@ pub spec fn Scenario.submits(self, c: Int) -> Bool {
   any step in @steps { step.action is :submit(given) and given == c }
 }
 
+// Whether these steps submit each of the first `count` corrections.
+pub spec fn submit_all(steps: [Step], count: Int) -> Bool {
+  every c in 0..count {
+    any step in steps { step.action is :submit(given) and given == c }
+  }
+}
+
 // Whether notices name only corrections that some step submits.
 pub spec fn Scenario.submits_targets(self) -> Bool {
   every notice: Int {

@@ -52,6 +52,10 @@ pub fn parse(text: Str) -> Scenario {
 
   var given = Given {}, steps = List<(Int, Step)>()
   for (number, line) in lines[1..] {
+    invariant every c in 0..given.contents.size {
+      any entry in steps { entry.1.action is :submit(submitted) and submitted == c }
+    }
+
     step = parse_step(line, offices, edit given) catch problem {
       fail Mistake { line: number, problem }
     }
@@ -63,6 +67,7 @@ pub fn parse(text: Str) -> Scenario {
   check_outages(steps)
   Scenario {
     offices: offices.keys(),
+    // allow(slow-guard): This runs once.
     corrections: given.contents,
     steps: steps.map(((_, step)) => step),
   }
@@ -87,6 +92,13 @@ fn parse_offices(line: Str) -> Map<Text, OfficeId> {
 }
 
 fn parse_step(line: Str, offices: Map<Text, OfficeId>, edit given: Given) -> Step {
+  // A new correction is the one that the step submits.
+  claim if succeeds {
+    every c in (old given.contents.size)..given.contents.size {
+      result.action is :submit(submitted) and submitted == c
+    }
+  }
+
   (digits, after_time) = split_word(line)
   (name, after_name) = split_word(after_time)
   (verb, rest) = split_word(after_name)

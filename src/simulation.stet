@@ -3,7 +3,7 @@
 part proofs/simulation
 
 import random
-import ./catalog { is_complete, leads_to }
+import ./catalog { has_all_led_to, is_complete, is_given_or_named, leads_to }
 import ./cluster { Cluster, Event, MessageId }
 import ./office { Answer, Correction, Envelope, Office, OfficeId, Round, Sheet }
 import ./scenario { Scenario, Step, Time, is_taken, is_up_after }
@@ -130,6 +130,24 @@ pub fn run(
     if has_majority_up(simulation.cluster) and member.is_up { member.owed.is_empty() }
   } by {
     nothing_is_owed(simulation, id)
+  }
+
+  prove every c: Int {
+    if simulation.cluster.submitted.has(c) { scenario.submits(c) }
+  } by {
+    takes_what_is_submitted(scenario, simulation.cluster, steps, c)
+  }
+
+  prove every index, step in steps {
+    every c: Int {
+      if has_majority_up(simulation.cluster)
+          and is_taken(scenario.corrections, steps, index, c)
+          and is_up_after(steps, step.office) {
+        simulation.cluster.has_issued(step.office, c)
+      }
+    }
+  } by {
+    issues_what_it_took(simulation.cluster, steps, index, c)
   }
 
   Outcome { cluster: take simulation.cluster, issue_times: take simulation.issue_times }

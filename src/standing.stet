@@ -14,6 +14,18 @@ spec fn is_struck_out(catalog: Catalog, sheet: Corrections, c: Int) -> Bool {
   sheet.has(c) and any notice: Int { sheet.has(notice) and names(catalog, notice, c) }
 }
 
+spec fn is_in_force(catalog: Catalog, sheet: Corrections, c: Int) -> Bool {
+  sheet.has(c)
+    and not is_struck_out(catalog, sheet, c)
+    and catalog.get(c) is not some(:withdrawal(_))
+}
+
+spec fn is_by_number(corrections: [Correction]) -> Bool {
+  every j in 0..corrections.size {
+    every i in 0..j { corrections[i] < corrections[j] }
+  }
+}
+
 spec fn goes_back_to(catalog: Catalog, replacement: Int, original: Int) -> Bool {
   catalog.get(replacement) is some(:replacement(_, _))
     and catalog.get(original) is some(:original(_))
@@ -23,11 +35,9 @@ spec fn goes_back_to(catalog: Catalog, replacement: Int, original: Int) -> Bool 
 // Whether `rivals` groups just those of `in_force` that share their original with another.
 spec fn are_rivals(catalog: Catalog, in_force: [Correction], rivals: [Rivals]) -> Bool {
   (every group in rivals {
-    group.replacements.size >= 2
-      and group.replacements[0] != group.replacements[1]
-      and every c: Correction {
-        group.replacements.has(c) == (in_force.has(c) and goes_back_to(catalog, c, group.original))
-      }
+    group.replacements.size >= 2 and is_by_number(group.replacements) and every c: Correction {
+      group.replacements.has(c) == (in_force.has(c) and goes_back_to(catalog, c, group.original))
+    }
   })
     and every a in in_force {
       every b in in_force {
@@ -40,19 +50,36 @@ spec fn are_rivals(catalog: Catalog, in_force: [Correction], rivals: [Rivals]) -
     }
 }
 
+spec fn are_originals(catalog: Catalog, originals: [Correction]) -> Bool {
+  every c, found in originals {
+    every original: Int {
+      (found == original)
+        == (catalog.get(original) is some(:original(_)) and leads_to(catalog, c, original))
+    }
+  }
+}
+
 spec fn is_named(catalog: Catalog, corrections: [Correction], c: Int) -> Bool {
   any notice in corrections { names(catalog, notice, c) }
 }
 
+spec fn are_first_strikes(
+  catalog: Catalog,
+  editions: [Edition],
+  strikes: [List<Correction>],
+) -> Bool {
+  strikes.size <= editions.size and every index, struck in strikes {
+    every c: Correction {
+      struck.has(c)
+        == (is_named(catalog, editions[index].added, c)
+          and every earlier in 0..index { not is_named(catalog, editions[earlier].added, c) })
+    }
+  }
+}
+
 pub fn on_sheet(catalog: Catalog, sheet: Corrections) -> Standing {
   claim every c: Correction { result.struck_out.has(c) == is_struck_out(catalog, sheet, c) }
-  claim every c: Correction {
-    result.in_force.has(c)
-      == (sheet.has(c)
-        and not is_struck_out(catalog, sheet, c)
-        and catalog.get(c) is not some(:withdrawal(_)))
-  }
-
+  claim every c: Correction { result.in_force.has(c) == is_in_force(catalog, sheet, c) }
   claim are_rivals(catalog, result.in_force, result.rivals)
 
   corrections = sheet.list()
@@ -64,29 +91,43 @@ pub fn on_sheet(catalog: Catalog, sheet: Corrections) -> Standing {
 }
 
 // A correction that's struck out on a sheet is never in force on a newer one.
-pub proof fn stays_struck_out(
-  catalog: Catalog,
-  older: Corrections,
-  newer: Corrections,
-  c: Correction,
-) {
+pub proof fn stays_struck_out(catalog: Catalog, older: Corrections, newer: Corrections, c: Int) {
   require contains(newer, older)
-  claim if on_sheet(catalog, older).struck_out.has(c) {
-    not on_sheet(catalog, newer).in_force.has(c)
-  }
+  claim if is_struck_out(catalog, older, c) { not is_in_force(catalog, newer, c) }
 }
 
 fn rivals_among(catalog: Catalog, in_force: [Correction]) -> List<Rivals> {
+  proved require is_by_number(in_force)
   claim are_rivals(catalog, in_force, result)
 
   originals = originals_in(catalog)
   var groups = List.filled(catalog.size, List<Correction>())
-  for c in in_force {
+  for done, c in in_force {
+    invariant groups.size == catalog.size
+    invariant every original, group in groups {
+      is_by_number(group) and every member: Correction {
+        group.has(member)
+          == (in_force[..done].has(member) and goes_back_to(catalog, member, original))
+      }
+    }
+
     if catalog[c] is :replacement(_, _) { groups[originals[c]].push(c) }
   }
 
   var rivals = List<Rivals>()
   for original, replacements in groups {
+    invariant every group in rivals {
+      group.original < original
+        and group.replacements == groups[group.original]
+        and group.replacements.size >= 2
+    }
+
+    invariant every earlier in 0..original {
+      if groups[earlier].size >= 2 {
+        any group in rivals { group.original == earlier }
+      }
+    }
+
     if replacements.size >= 2 { rivals.push(Rivals { original, replacements }) }
   }
 
@@ -95,8 +136,12 @@ fn rivals_among(catalog: Catalog, in_force: [Correction]) -> List<Rivals> {
 
 // Returns the original that each correction goes back to. An original's is itself.
 fn originals_in(catalog: Catalog) -> List<Correction> {
+  claim result.size == catalog.size and are_originals(catalog, result)
+
   var originals = List<Correction>()
   for c, content in catalog {
+    invariant originals.size == c and are_originals(catalog, originals)
+
     originals.push(if content.target() is some(target) { originals[target] } else { c })
   }
 
@@ -105,16 +150,15 @@ fn originals_in(catalog: Catalog) -> List<Correction> {
 
 // Returns, for each edition, the corrections that it's the first to strike out, by number.
 pub fn first_strikes(catalog: Catalog, editions: [Edition]) -> List<List<Correction>> {
-  claim result.size == editions.size and every index, edition in editions {
-    every c: Correction {
-      result[index].has(c)
-        == (is_named(catalog, edition.added, c)
-          and every earlier in 0..index { not is_named(catalog, editions[earlier].added, c) })
-    }
-  }
+  claim result.size == editions.size and are_first_strikes(catalog, editions, result)
 
   var strikes = List<List<Correction>>(), struck = BitSet.new()
-  for edition in editions {
+  for done, edition in editions {
+    invariant strikes.size == done and are_first_strikes(catalog, editions, strikes)
+    invariant every c: Int {
+      struck.has(c) == any earlier in 0..done { is_named(catalog, editions[earlier].added, c) }
+    }
+
     strikes.push(strike_out(catalog, edition.added, edit struck))
   }
 

@@ -58,6 +58,8 @@ spec fn is_known(submitted: Corrections, envelope: Envelope) -> Bool {
 // An office holds what each notice that it holds names, and proposes the two together. What an owed
 // notice names may have gone out on a sheet already, and then it's held and not owed.
 spec fn keeps_targets(catalog: Catalog, member: Office) -> Bool {
+  opaque
+
   is_complete(catalog, member.held)
     and (if member.attempt is some(attempt) { is_complete(catalog, attempt.proposal) })
     and every notice: Int {
@@ -79,6 +81,8 @@ spec fn has_targets(catalog: Catalog, taker: Office, given: [Correction]) -> Boo
 // A refusal can have a notice without what it names, but only if that was in the proposal, and so
 // its recipient holds it.
 spec fn brings_targets(catalog: Catalog, offices: [Office], envelope: Envelope) -> Bool {
+  opaque
+
   if envelope.from >= offices.size or envelope.to >= offices.size { return false }
   match envelope.message {
     :propose(_, proposal) =>
@@ -91,6 +95,33 @@ spec fn brings_targets(catalog: Catalog, offices: [Office], envelope: Envelope) 
         }
       }
     }
+  }
+}
+
+proof fn sends_targets(
+  catalog: Catalog,
+  offices: [Office],
+  at: OfficeId,
+  sent: Envelope,
+  input: Input,
+) {
+  require at < offices.size, offices[at].id == at, offices[at].office_count == offices.size
+  require offices[at].may_send(sent, input), keeps_targets(catalog, offices[at])
+  require if input is :receive(from, message) {
+    brings_targets(catalog, offices, Envelope { from, to: at, message })
+  }
+
+  claim brings_targets(catalog, offices, sent)
+}
+
+proof fn keeps_all_led_to(catalog: Catalog, member: Office, given: Int, c: Int) {
+  require keeps_targets(catalog, member), member.holds_or_owes(given), leads_to(catalog, given, c)
+  decreases max(given, 0)
+  claim member.holds_or_owes(c)
+
+  if given != c and catalog[given].target() is some(target) {
+    prove names(catalog, given, target)
+    keeps_all_led_to(catalog, member, target, c)
   }
 }
 
@@ -131,6 +162,26 @@ proof fn sender_vouches(
   claim is_vouched(offices, sheets, beginnings, sent)
 
   prove vouches(sheets, beginnings[sent.to], sent.from, offices[sent.from].held)
+}
+
+// An acceptance is for its recipient's current round only if that round's beginning still stands.
+proof fn stays_vouched(
+  old_offices: [Office],
+  offices: [Office],
+  old_sheets: [Sheet],
+  sheets: [Sheet],
+  old_beginnings: [Beginning],
+  beginnings: [Beginning],
+  sent: Envelope,
+) {
+  require is_true(old_offices, sent), is_vouched(old_offices, old_sheets, old_beginnings, sent)
+  require offices.size == old_offices.size, beginnings.size == old_beginnings.size
+  require old_sheets.is_prefix_of(sheets), old_beginnings[sent.to].sheet_count <= old_sheets.size
+  require offices[sent.to].follows(old_offices[sent.to])
+  require offices[sent.to].round > old_offices[sent.to].round
+    or beginnings[sent.to].sheet_count == old_beginnings[sent.to].sheet_count
+
+  claim is_vouched(offices, sheets, beginnings, sent)
 }
 
 proof fn later_contains_earlier(

@@ -109,3 +109,49 @@ proof fn nothing_is_owed(simulation: Simulation, id: Int) {
     all_that_are_up_have_answered(simulation.cluster.offices, attempt.answers)
   }
 }
+
+// A correction that's taken was given in a step, or else a notice names it and some step submits
+// it.
+proof fn takes_what_is_submitted(scenario: Scenario, cluster: Cluster, steps: [Step], c: Int) {
+  require scenario.submits_targets(), cluster.catalog == scenario.corrections
+  require every step in steps { scenario.steps.has(step) }
+  require has_played(cluster, steps, steps.size)
+  claim if cluster.submitted.has(c) { scenario.submits(c) }
+
+  prove every index, step in steps {
+    if is_taken(cluster.catalog, steps, index, c) { scenario.submits(c) }
+  } by {
+    if step.action is :submit(given) { is_given_or_named(cluster.catalog, given, c) }
+  }
+}
+
+proof fn issues_all_led_to(cluster: Cluster, at: Int, given: Int, c: Int) {
+  require cluster.has_issued(at, given), leads_to(cluster.catalog, given, c)
+  claim cluster.has_issued(at, c)
+
+  prove every sheet in cluster.sheets {
+    if sheet.corrections.has(given) { sheet.corrections.has(c) }
+  } by {
+    has_all_led_to(cluster.catalog, sheet.corrections, given, c)
+  }
+}
+
+// An office that owes nothing has issued each correction that was submitted to it, and that sheet
+// has all that the correction leads to.
+proof fn issues_what_it_took(cluster: Cluster, steps: [Step], index: Int, c: Int) {
+  require has_played(cluster, steps, steps.size), accounts_for(cluster, steps, steps.size)
+  require is_taken(cluster.catalog, steps, index, c), is_up_after(steps, steps[index].office)
+  require every member in cluster.offices {
+    if member.is_up { member.owed.is_empty() }
+  }
+
+  claim cluster.has_issued(steps[index].office, c)
+
+  at = steps[index].office
+  if steps[index].action is :submit(given) {
+    prove is_taken(cluster.catalog, steps, index, given)
+    prove cluster.owes_or_has_issued(at, given)
+    prove cluster.offices[at].is_up
+    issues_all_led_to(cluster, at, given, c)
+  }
+}
