@@ -52,24 +52,12 @@ pub proof fn leads_further(catalog: Catalog, given: Int, notice: Int, c: Int) {
   }
 }
 
-pub proof fn has_all_led_to(catalog: Catalog, set: Corrections, given: Int, c: Int) {
-  require is_complete(catalog, set), set.has(given), leads_to(catalog, given, c)
-  decreases max(given, 0)
-  claim set.has(c)
-
-  if given != c and catalog[given].target() is some(target) {
-    prove names(catalog, given, target)
-    has_all_led_to(catalog, set, target, c)
-  }
-}
-
 pub proof fn is_given_or_named(catalog: Catalog, given: Int, c: Int) {
   require leads_to(catalog, given, c)
   decreases max(given, 0)
   claim given == c or any notice: Int { names(catalog, notice, c) }
 
   if given != c and catalog[given].target() is some(target) {
-    prove names(catalog, given, target)
     is_given_or_named(catalog, target, c)
   }
 }

@@ -265,8 +265,6 @@ fn to_take(catalog: Catalog, taker: Office, correction: Correction) -> List<Corr
 
   var taken: List<Correction> = [correction], last = correction
   while catalog[last].target() is some(target) and not taker.holds_or_owes(target) {
-    invariant taken.has(correction) and leads_to(catalog, correction, last)
-    invariant every c in taken { leads_to(catalog, correction, c) }
     invariant every notice in taken {
       every c: Int {
         if notice != last and names(catalog, notice, c) { taken.any(one => one == c) }

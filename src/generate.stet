@@ -63,14 +63,11 @@ pub fn scenario_for(shape: Shape, seed: Int) -> Scenario {
     invariant submit_all(steps, wordings.size)
 
     for turn, time in times.sorted() {
-      invariant submit_all(steps, wordings.size)
-
       steps.push(Step { time, office: at, action: if turn % 2 == 0 { :crash } else { :restart } })
     }
   }
 
   steps.sort_by(step => step.time)
-  prove submit_all(steps, wordings.size)
   corrections = with_notices(wordings, shape.notices, seed)
   Scenario { offices: List.filled_by(shape.offices, office_name), corrections, steps }
 }

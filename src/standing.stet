@@ -140,8 +140,6 @@ fn originals_in(catalog: Catalog) -> List<Correction> {
 
   var originals = List<Correction>()
   for c, content in catalog {
-    invariant originals.size == c and are_originals(catalog, originals)
-
     originals.push(if content.target() is some(target) { originals[target] } else { c })
   }
 
@@ -154,7 +152,6 @@ pub fn first_strikes(catalog: Catalog, editions: [Edition]) -> List<List<Correct
 
   var strikes = List<List<Correction>>(), struck = BitSet.new()
   for done, edition in editions {
-    invariant strikes.size == done and are_first_strikes(catalog, editions, strikes)
     invariant every c: Int {
       struck.has(c) == any earlier in 0..done { is_named(catalog, editions[earlier].added, c) }
     }

@@ -120,7 +120,6 @@ proof fn keeps_all_led_to(catalog: Catalog, member: Office, given: Int, c: Int) 
   claim member.holds_or_owes(c)
 
   if given != c and catalog[given].target() is some(target) {
-    prove names(catalog, given, target)
     keeps_all_led_to(catalog, member, target, c)
   }
 }

@@ -128,12 +128,6 @@ proof fn takes_what_is_submitted(scenario: Scenario, cluster: Cluster, steps: [S
 proof fn issues_all_led_to(cluster: Cluster, at: Int, given: Int, c: Int) {
   require cluster.has_issued(at, given), leads_to(cluster.catalog, given, c)
   claim cluster.has_issued(at, c)
-
-  prove every sheet in cluster.sheets {
-    if sheet.corrections.has(given) { sheet.corrections.has(c) }
-  } by {
-    has_all_led_to(cluster.catalog, sheet.corrections, given, c)
-  }
 }
 
 // An office that owes nothing has issued each correction that was submitted to it, and that sheet
@@ -148,10 +142,5 @@ proof fn issues_what_it_took(cluster: Cluster, steps: [Step], index: Int, c: Int
   claim cluster.has_issued(steps[index].office, c)
 
   at = steps[index].office
-  if steps[index].action is :submit(given) {
-    prove is_taken(cluster.catalog, steps, index, given)
-    prove cluster.owes_or_has_issued(at, given)
-    prove cluster.offices[at].is_up
-    issues_all_led_to(cluster, at, given, c)
-  }
+  if steps[index].action is :submit(given) { issues_all_led_to(cluster, at, given, c) }
 }
