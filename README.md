@@ -41,13 +41,48 @@ That's examples/spring.txt. It prints a timeline, and then:
 
 In a script, a comment starts with `#` and takes a whole line. Every word after `offices` names an office, and a script is refused if one of them starts with `#`.
 
-`errata` exits with 1 for a mistake in a script, and with 2 for a bad option or a file that it can't read.
+`errata` exits with 1 for a mistake in a script or an edition that the run doesn't have, and with 2 for a bad option or a file that it can't read.
 
-Every sheet is kept whole, so memory grows with sheets times corrections: 100,000 corrections on as many sheets take about 2 seconds and 700 MB. A large run's timeline can reach hundreds of megabytes, and `--timeline off` leaves it out. It lists every gap in every sheet, so if a fifth of those 100,000 are turned away, it's about 10 GB.
+Every sheet is kept whole, so memory grows with sheets times corrections: 100,000 corrections on as many sheets take about 2 seconds and 700 MB, even if each replaces the last. A large run's timeline can reach hundreds of megabytes, and `--timeline off` leaves it out. It lists every gap in every sheet, so if a fifth of those 100,000 are turned away, it's about 10 GB.
+
+## When a correction is wrong
+
+A script can withdraw or replace a correction by its number, as examples/hem.txt does:
+
+    offices Leeds Lyon Osaka
+    0 Leeds submits cut two collars
+    100 Lyon submits the hem allowance is 3 cm
+    200 Leeds withdraws #1
+    300 Lyon replaces #2 with the hem allowance is 4 cm
+
+Each of the last two steps submits a *notice*, which is a correction like any other. It has to name one that a line above gives at the same time or earlier, and that isn't a withdrawal. An office that takes a notice also takes what it names, and what that names in turn. Nothing leaves a sheet, so sheets still nest, but what a notice names is *struck out* for good. The chain ends:
+
+    Edition 3: 3 corrections
+      issued by Leeds at 210 ms on try 1, accepted by Leeds, Lyon
+      + #3 (withdraws #1)
+      strikes out #1 cut two collars
+
+    Edition 4: 4 corrections
+      issued by Lyon at 330 ms on try 1, accepted by Lyon, Osaka
+      + #4 (replaces #2) the hem allowance is 4 cm
+      strikes out #2 the hem allowance is 3 cm
+
+    4 sheets in 4 editions, with 4 of 4 corrections.
+
+A sheet's other corrections, except withdrawals, are *in force*. `--edition N` or `--edition newest` prints one edition whole, and nothing else. `tmp/errata play examples/hem.txt --edition newest` prints:
+
+    Edition 4: 4 corrections, 1 in force
+      #4 (replaces #2) the hem allowance is 4 cm
+
+    Struck out
+      #1 cut two collars
+      #2 the hem allowance is 3 cm
+
+Replacements in force that go back to the same original are *rivals*. Neither wins, so they're listed under "Rival replacements" until a notice settles it. `random --notices 30` makes about 30 in 100 of its corrections notices.
 
 ## What's proved
 
-All of this holds for any number of offices, however submissions, crashes and restarts are timed, and however messages are delayed, lost or repeated.
+All of this holds for any number of offices, however submissions, crashes and restarts are timed, and however messages are delayed, lost or repeated. Notices count as corrections throughout.
 
 **The sheets** (src/office.stet and src/cluster.stet):
 
@@ -55,8 +90,10 @@ All of this holds for any number of offices, however submissions, crashes and re
 - A sheet includes all the corrections that its office held when it began, and all that were waiting there for a sheet.
 - A sheet contains every sheet that any office had issued when it began.
 - A sheet contains nothing that nobody submitted.
+- No sheet has a notice without the correction that it names.
+- From the moment that an office takes a notice, it holds or owes what that names, and what that names in turn.
 - A sheet is issued only after more than half of all the offices have accepted that exact set.
-- An office owes a correction that it took until it issues a sheet that has it, and no longer. So submitting one that's on the sheet under way issues no second sheet.
+- An office owes a correction that was submitted to it while it was up until it issues a sheet that has it, and no longer. So submitting one that's on the sheet under way issues no second sheet.
 - An office that's up answers each proposal by just what it holds, which leaves out a correction that only waits for its next sheet. One that's down sends and issues nothing.
 - Each try proposes all that its office holds, including all that its peers have told it that it lacks.
 - The acceptance that makes a majority for an office's current try issues the sheet.
@@ -65,7 +102,7 @@ In that model nobody forges or alters a message, and a crash doesn't erase an of
 
 **A run** (src/simulation.stet):
 
-- The offices take just the corrections that the scenario submits to an office that's up at that step. Steps go in order of time, and as written within one time.
+- The offices take just the corrections that the scenario submits to an office that's up at that step, what the notices among those name, and so on. Steps go in order of time, and as written within one time.
 - If a run ends with a majority up, each office that's up has issued every correction that it took.
 
 Those start from the scenario as it was read or made up, and say nothing of a run that panics or never ends.
@@ -78,9 +115,19 @@ Those start from the scenario as it was read or made up, and say nothing of a ru
 
 Those stop at the list of editions, before it's put into words.
 
+**What's in force** (src/standing.stet):
+
+- A sheet's struck-out corrections are just those that a notice on it names. Those in force are just the rest, except withdrawals.
+- A correction that's struck out on a sheet is never in force on a newer one.
+- An original is listed as having rivals just if two or more replacements in force go back to it, and then with exactly those.
+- An edition strikes out just what the notices that it adds name, and no earlier edition's did.
+
+Those also stop before the words, and don't cover which sheet is picked for printing.
+
 **A script** (src/script.stet):
 
 - No script that's accepted has an office whose name starts with `#`.
+- In a script that's accepted, some step submits each correction that a notice names. That's also proved of what `random` makes up.
 
 That doesn't say that a good script is accepted, that its offices are just the words on their line, or which mistake is reported.
 
@@ -88,7 +135,8 @@ That doesn't say that a good script is accepted, that its offices are just the w
 
 - That a run ends, and doesn't panic. Sheets coming out at all rests on that.
 - The clock and the network: that messages are passed on at all, the times that are shown, how long messages take, how many are lost or repeated, and when a silent peer is asked again.
-- The rest of reading a script, including how its corrections are numbered. Reading the options, and making up a scenario from the seed.
+- The rest of reading a script, including how its corrections are numbered, and that a notice comes no earlier than what it names. Reading the options, and the rest of making up a scenario from the seed.
 - The printed timeline and chain, the order of the sheets within an edition, and the list of corrections that are on no sheet. One test reads the printed chain back, and compares it with each sheet in the timeline.
+- Which edition `--edition` prints and how, and that strikes, whole sheets and rivals are listed once each and by number. One test works those out again from the printed chain's `+` lines.
 
-A script's names are checked as it's read. None of the other proved rules is checked at run time.
+A script's names are checked as it's read. That each notice names a lower number, and not a withdrawal, is checked once before a run. None of the other proved rules is checked at run time.
