@@ -24,6 +24,16 @@ pub spec fn names(catalog: Catalog, notice: Int, c: Int) -> Bool {
   catalog.get(notice) is some(:withdrawal(target) | :replacement(target, _)) and target == c
 }
 
+// Returns, for each correction, the notices that name it.
+pub fn notices_by_target(catalog: Catalog) -> List<List<Correction>> {
+  var notices = List.filled(catalog.size, List<Correction>())
+  for notice, content in catalog {
+    if content.target() is some(target) { notices[target].push(notice) }
+  }
+
+  notices
+}
+
 // Whether `c` is `given`, or what that names, or what that names in turn.
 pub spec fn leads_to(catalog: Catalog, given: Int, c: Int) -> Bool {
   decreases max(given, 0)

@@ -3,7 +3,7 @@
 part proofs/cluster
 
 import bitset { BitSet }
-import ./catalog { Catalog, is_complete, leads_further, leads_to, names }
+import ./catalog { Catalog, is_complete, leads_further, leads_to, names, notices_by_target }
 import ./office {
   Answer, Correction, Corrections, Envelope, Input, Office, OfficeId, Sheet, contains, nest,
 }
@@ -15,6 +15,7 @@ pub type MessageId = Int
 
 pub type Event =
   | submit(OfficeId, Correction)
+  | cancel(OfficeId, Correction)
   | deliver(MessageId)  // The message stays in flight, so it can be delivered again.
   | discard(MessageId)
   | timeout(OfficeId)
@@ -30,11 +31,15 @@ data Beginning {
 
 pub type Cluster {
   pub readonly catalog: Catalog,
+  // The notices that name each correction, so that a cancel needn't look through all that waits.
+  notices: List<List<Correction>>,
   pub readonly offices: List<Office>,
   pub readonly in_flight: Map<MessageId, Envelope> = Map(),
   pub readonly next_message: MessageId = 0,
   // What was submitted to an office that was up, and what the notices among those lead to.
   pub readonly submitted: Corrections = BitSet.new(),
+  // What has ever been cancelled, at any office.
+  pub readonly cancelled: Corrections = BitSet.new(),
   // In the order they were issued.
   pub readonly sheets: List<Sheet> = [],
   // Each office's latest beginning, and each sheet's. `records_beginnings` ties them to the run.
@@ -121,7 +126,7 @@ pub spec fn Cluster.keeps_debts(self, earlier: Cluster) -> Bool {
 // Whether `event` would be an input to the office `id`.
 pub spec fn Cluster.is_input_to(self, event: Event, id: Int) -> Bool {
   match event {
-    :submit(at, _) | :timeout(at) | :crash(at) | :restart(at) => at == id
+    :submit(at, _) | :cancel(at, _) | :timeout(at) | :crash(at) | :restart(at) => at == id
     :deliver(message) => @in_flight.get(message) is some(envelope) and envelope.to == id
     :discard(_) => false
   }
@@ -183,10 +188,18 @@ pub fn Cluster.new(office_count: OfficeCount, take catalog: Catalog) -> Cluster 
 
   offices = List.filled_by(office_count, id => Office(id, office_count))
   Cluster {
+    notices: notices_by_target(catalog),
     catalog,
     latest_beginnings: proof_only(offices.map(member => beginning_of(member, 0))),
     offices,
   }
+}
+
+// What a waiting notice names can't be cancelled, since no sheet may have the one without the
+// other.
+pub fn Cluster.can_cancel(self, at: OfficeId, c: Correction) -> Bool {
+  member = @offices[at]
+  member.is_up and member.is_waiting(c) and not @notices[c].any(notice => member.is_waiting(notice))
 }
 
 // The event has to name an office and a correction that exist, or a message that's in flight.
@@ -237,6 +250,7 @@ pub fn Cluster.apply(edit self, event: Event) {
     :submit(at, correction) => if @offices[at].is_up {
       @step(at, :submit(to_take(@catalog, @offices[at], correction)))
     }
+    :cancel(at, correction) => if @can_cancel(at, correction) { @step(at, :cancel(correction)) }
     :deliver(id) => {
       envelope = @in_flight.get(id) else panic("the message isn't in flight")
       @step(envelope.to, :receive(envelope.from, envelope.message))
@@ -283,6 +297,7 @@ fn Cluster.step(edit self, at: OfficeId, input: Input) {
   require at < @offices.size
   proved require match input {
     :submit(given) => @offices[at].is_up and has_targets(@catalog, @offices[at], given)
+    :cancel(c) => @can_cancel(at, c)
     :receive(from, message) => is_true(@offices, Envelope { from, to: at, message })
       and is_known(@submitted, Envelope { from, to: at, message })
       and is_vouched(@offices, @sheets, @latest_beginnings, Envelope { from, to: at, message })
@@ -321,6 +336,7 @@ fn Cluster.step(edit self, at: OfficeId, input: Input) {
     }
   }
 
+  if input is :cancel(correction) { @cancelled.add(correction) }
   output = @offices[at].handle(input)
 
   // No office has forgotten anything, so what was true of votes and messages still is.

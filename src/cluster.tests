@@ -55,7 +55,7 @@ fn Observer.apply(edit self, event: Event) {
       }
     }
     :crash(at) => @due[at] = none
-    :discard(_) | :timeout(_) | :restart(_) => {}
+    :cancel(_, _) | :discard(_) | :timeout(_) | :restart(_) => {}
   }
 
   first_sent = @cluster.next_message
@@ -179,4 +179,38 @@ test "a sheet begun after another was issued contains it, though its office neve
   }
 
   expect observer.cluster.sheets.map(sheet => sheet.corrections.list()) == [[10], [10, 20]]
+}
+
+// Returns three offices, of which the first is at work on correction 0.
+fn at_work() -> Cluster {
+  var cluster = Cluster(3, List.filled_by(70, content_of))
+  cluster.apply(:submit(0, 0))
+  cluster
+}
+
+test "a cancel takes back one correction at one office, and sends nothing" {
+  var cluster = at_work()
+  for (at, c) in [(1, 1), (0, 2), (0, 3), (1, 2)] { cluster.apply(:submit(at, c)) }
+
+  sent = cluster.next_message
+  cluster.apply(:cancel(0, 2))
+  expect cluster.offices.map(member => member.owed.list()) == [[0, 3], [1, 2], []]
+  expect cluster.cancelled.list() == [2] and cluster.next_message == sent
+}
+
+test "what a waiting notice names can be cancelled only after each such notice" {
+  // 60 replaces 55, and so on down to 35, and 65 withdraws 55.
+  var cluster = at_work()
+  for c in [60, 65] { cluster.apply(:submit(0, c)) }
+  for c in [55, 60, 55, 50] { cluster.apply(:cancel(0, c)) }
+  expect cluster.offices[0].owed.list() == [0, 35, 40, 45, 50, 55, 65]
+
+  for c in [65, 55, 50] { cluster.apply(:cancel(0, c)) }
+  expect cluster.offices[0].owed.list() == [0, 35, 40, 45]
+}
+
+test "a notice at another office doesn't stop a cancel" {
+  var cluster = at_work()
+  for (at, c) in [(0, 35), (1, 1), (1, 40)] { cluster.apply(:submit(at, c)) }
+  expect cluster.can_cancel(0, 35) and not cluster.can_cancel(1, 35)
 }

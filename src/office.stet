@@ -22,6 +22,7 @@ pub fn Envelope.is_local(self) -> Bool { @from == @to }
 
 pub type Input =
   | submit(List<Correction>)  // These are taken at one moment, so no sheet begins between them.
+  | cancel(Correction)
   | receive(from: OfficeId, Message)
   | timeout  // The answers are overdue.
   | crash
@@ -49,7 +50,7 @@ pub type Office {
   pub readonly is_up: Bool = true,
   // All that this office has proposed, or has seen in a proposal or an answer.
   pub readonly held: Corrections = BitSet.new(),
-  // What was submitted here, and isn't yet on a sheet of this office's.
+  // What was submitted here, and hasn't been cancelled or put on a sheet of this office's.
   pub readonly owed: Corrections = BitSet.new(),
   pub readonly round: Round = 0,
   pub readonly attempt: Attempt? = none,
@@ -80,6 +81,10 @@ pub fn Office.new(id: OfficeId, office_count: Size) -> Office {
 }
 
 pub fn Office.holds_or_owes(self, c: Int) -> Bool { @held.has(c) or @owed.has(c) }
+
+// Whether `c` only waits for the next sheet: this office hasn't proposed it or seen it in a
+// message.
+pub fn Office.is_waiting(self, c: Int) -> Bool { @owed.has(c) and not @held.has(c) }
 
 pub spec fn Message.carries(self, c: Int) -> Bool {
   self is :propose(_, set) | :refuse(_, set) and set.has(c)
@@ -261,6 +266,10 @@ pub fn Office.handle(edit self, input: Input) -> Output {
     :submit(corrections) => {
       for correction in corrections { @owed.add(correction) }
       Output { sends: @begin_if_due() }
+    }
+    :cancel(correction) => {
+      if @is_waiting(correction) { @owed.remove(correction) }
+      Output {}
     }
     :receive(from, :propose(round, proposal)) => {
       message = @answer(round, proposal)

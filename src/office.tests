@@ -93,6 +93,24 @@ test "a waiting correction needs no sheet of its own if a later try picks it up"
   expect output.sheet?.corrections == set([7, 8]) and output.sends.is_empty()
 }
 
+test "a waiting correction that's cancelled gets no sheet, however often it was submitted" {
+  var office = proposer(3)
+  for _ in 0..2 { _ = office.handle(:submit([8])) }
+  expect office.handle(:cancel(8)) == Output {}
+
+  output = office.handle(:receive(1, :accept(1)))
+  expect output.sheet?.corrections == set([7]) and output.sends.is_empty()
+}
+
+test "it's too late to cancel what an office has proposed, or seen in a proposal or an answer" {
+  var office = proposer(5)
+  _ = office.handle(:submit([8, 9, 10]))
+  _ = office.handle(:receive(1, :propose(1, set([8]))))
+  _ = office.handle(:receive(2, :refuse(1, set([9]))))
+  for c in 7..=10 { _ = office.handle(:cancel(c)) }
+  expect office.owed == set([7, 8, 9])
+}
+
 test "a timeout asks again of just the offices that haven't answered" {
   var office = proposer(3)
   expect office.handle(:timeout).sends == proposals(1, [7], [1, 2])
