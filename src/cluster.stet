@@ -272,13 +272,14 @@ pub fn Cluster.apply(edit self, event: Event) {
 
 // Returns a correction, what it names, and so on. An office that has a correction also has all that
 // it leads to, so this stops at the first that it has, and a long line of replacements is cheap.
+// That one is included, so that it's still owed if the notice that names it is cancelled.
 fn to_take(catalog: Catalog, taker: Office, correction: Correction) -> List<Correction> {
   claim result.has(correction)
   claim every c in result { leads_to(catalog, correction, c) }
   claim has_targets(catalog, taker, result)
 
   var taken: List<Correction> = [correction], last = correction
-  while catalog[last].target() is some(target) and not taker.holds_or_owes(target) {
+  while catalog[last].target() is some(target) and not taker.holds_or_owes(last) {
     invariant every notice in taken {
       every c: Int {
         if notice != last and names(catalog, notice, c) { taken.any(one => one == c) }

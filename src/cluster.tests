@@ -15,8 +15,9 @@ fn content_of(c: Size) -> Content {
 // messages that it has seen, and keeps its own sets.
 type Observer {
   cluster: Cluster,
-  taken: List<Set<Int>>,  // What each office was given while it was up, and what that led to.
-  seen: List<Set<Int>>,   // Those, and what was in the messages that reached it.
+  // What each office was given while it was up, and what that led to, less what it has cancelled.
+  taken: List<Set<Int>>,
+  seen: List<Set<Int>>,  // What it has proposed, and what was in the messages that reached it.
   // What each office's current sheet has to include: all that it held when it began, and every
   // sheet that had been issued by then.
   due: List<Set<Int>?>,
@@ -35,6 +36,10 @@ fn Observer.new(office_count: OfficeCount) -> Observer {
 
 fn members(corrections: Corrections) -> Set<Int> { Set.of(corrections.list().map(c => Int(c))) }
 
+fn Observer.waiting(self, at: OfficeId) -> List<Correction> {
+  @taken[at].difference(@seen[at]).keys().map(c => Correction(c))
+}
+
 fn Observer.apply(edit self, event: Event) {
   var proposed: List<Size>? = none
   match event {
@@ -42,9 +47,15 @@ fn Observer.apply(edit self, event: Event) {
       var next: Correction? = correction
       while next is some(c) {
         @taken[at].add(c)
-        @seen[at].add(c)
         next = content_of(c).target()
       }
+    }
+    :cancel(at, correction) => {
+      can_cancel = @cluster.offices[at].is_up
+        and @waiting(at).has(correction)
+        and not @waiting(at).any(c => content_of(c).target() == correction)
+      expect @cluster.can_cancel(at, correction) == can_cancel
+      if can_cancel { _ = @taken[at].swap_remove(correction) }
     }
     :deliver(id) => {
       envelope = @cluster.in_flight.get(id) else panic("not in flight")
@@ -55,7 +66,7 @@ fn Observer.apply(edit self, event: Event) {
       }
     }
     :crash(at) => @due[at] = none
-    :cancel(_, _) | :discard(_) | :timeout(_) | :restart(_) => {}
+    :discard(_) | :timeout(_) | :restart(_) => {}
   }
 
   first_sent = @cluster.next_message
@@ -70,6 +81,7 @@ fn Observer.apply(edit self, event: Event) {
     }
 
     if envelope.message is :propose(_, _) and @due[envelope.from] is none {
+      @seen[envelope.from].add_all(@taken[envelope.from])
       var due = copy @seen[envelope.from]
       for sheet in @sheets { due.add_all(sheet) }
       @due[envelope.from] = due
@@ -130,11 +142,28 @@ fn Observer.stir(edit self, event_count: Size, seed: u32) {
   }
 }
 
+// Now and then, has an office try to cancel what waits there, or else any correction.
+fn Observer.stir_with_cancels(edit self, seed: u32) {
+  var rng = random.new(seed)
+  for _ in 0..50 {
+    @stir(8, u32(rng.below(1 << 32)))
+    at = rng.below(@taken.size)
+    if rng.below(2) == 0 { @apply(:submit(at, rng.below(70))) }
+    @apply(:cancel(at, rng.choice(@waiting(at) + [rng.below(70)]) else panic("no choice")))
+  }
+}
+
 type Few = Size where 1 <= it <= 5
 
 test "every rule holds, in whatever order things happen" (office_count: Few, seed: u32) {
   var observer = Observer(office_count)
   observer.stir(400, seed)
+  observer.settle()
+}
+
+test "every rule holds with cancels too" (office_count: Few, seed: u32) {
+  var observer = Observer(office_count)
+  observer.stir_with_cancels(seed)
   observer.settle()
 }
 
@@ -213,4 +242,18 @@ test "a notice at another office doesn't stop a cancel" {
   var cluster = at_work()
   for (at, c) in [(0, 35), (1, 1), (1, 40)] { cluster.apply(:submit(at, c)) }
   expect cluster.can_cancel(0, 35) and not cluster.can_cancel(1, 35)
+}
+
+test "cancelling a notice leaves what it names owed, even if the office had seen that already" {
+  var observer = Observer(3)
+  observer.apply(:submit(0, 10))
+  for (from, to) in [(0, 0), (0, 0), (0, 1)] { observer.pass(from, to) }  // 1's answer is slow.
+
+  // Office 0 sees 40, which replaces 35, in a proposal from an office that then crashes for good.
+  observer.apply(:submit(2, 40))
+  observer.pass(2, 0)
+  for event in [Event.crash(2), :submit(0, 45), :cancel(0, 45)] { observer.apply(event) }
+
+  observer.settle()
+  expect observer.cluster.sheets.map(sheet => sheet.corrections.list()) == [[10], [10, 35, 40]]
 }
