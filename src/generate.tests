@@ -19,6 +19,7 @@ test "a scenario has the shape asked for, and leaves every office up" (
     expect step.time <= span and step.office < offices
     match step.action {
       :submit(correction) => expect correction == submitted.size and submitted.add(correction)
+      :cancel(_) => panic("random makes no cancels")
       :crash => expect down.add(step.office)
       :restart => expect down.swap_remove(step.office)
     }
@@ -57,6 +58,7 @@ test "a script could give each scenario, notices and all" (
         :withdrawal(target) => "withdraws #{target + 1}"
         :replacement(target, wording) => "replaces #{target + 1} with {wording}"
       }
+      :cancel(c) => "cancels #{c + 1}"
       :crash => "crashes"
       :restart => "restarts"
     }

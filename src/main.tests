@@ -122,8 +122,8 @@ test "a bad notice is a mistake in the script" with scenarios {
     ("0 A replaces #1", "line 2: expected `withdraws #N`, or `replaces #N with` and a wording"),
     (
       "0 A retracts #1",
-      "line 2: expected `submits` and a correction, `withdraws`, `replaces`, or just `crashes` or "
-        + "`restarts`",
+      "line 2: expected `submits` and a correction, `withdraws`, `replaces`, `cancels`, or just "
+        + "`crashes` or `restarts`",
     ),
   )
 
@@ -767,4 +767,147 @@ test "strikes, rivals and each whole edition follow from the printed differences
 
 fn listing(labels: Map<Int, Text>, numbers: [Int]) -> Text {
   numbers.map(n => "  {labels.get(n) else panic("no such label")}\n").join("")
+}
+
+test "a bad cancel is a mistake in the script" with scenarios {
+  (steps, message) = each(
+    ("0 Leeds submits cut two collars\n1 Leeds cancels #9 please", "expected `cancels #N`"),
+    ("10 Leeds submits cut two collars\n9 Leeds cancels #1", "no earlier step has that correction"),
+  )
+
+  with_tool(() => {
+    expect run_command("play - {perfect}", input: "offices Leeds Lyon Osaka\n{steps}\n")
+      == CommandResult { exit_code: 1, stderr: "errata: line 3: {message}\n" }
+  })
+}
+
+test "an office can't cancel what it lacks or has proposed, or while it's down" with scenarios {
+  input = """
+    offices Leeds Lyon Osaka
+    0 Leeds submits cut two collars
+    0 Leeds submits add a notch
+    0 Lyon cancels #2
+    1 Leeds crashes
+    5 Leeds cancels #2
+    10 Leeds restarts
+    10 Leeds cancels #2
+    50 Leeds cancels #1
+    """
+  stdout = """
+         0 ms  Leeds submits #1 cut two collars
+         0 ms  Leeds submits #2 add a notch
+         0 ms  Lyon can't cancel #2 add a notch
+         1 ms  Leeds crashes
+         5 ms  Leeds can't cancel #2 add a notch
+        10 ms  Leeds restarts
+        10 ms  Leeds can't cancel #2 add a notch
+        12 ms  Leeds issues a sheet with #1-2
+        50 ms  Leeds can't cancel #1 cut two collars
+
+    Edition 1: 2 corrections
+      issued by Leeds at 12 ms on try 1, accepted by Leeds, Lyon
+      + #1 cut two collars
+      + #2 add a notch
+
+    1 sheet in 1 edition, with 2 of 2 corrections.
+
+    """
+  with_tool(() => {
+    expect run_command("play - {perfect}", input: input) == CommandResult { stdout }
+  })
+}
+
+test "a cancelled correction can still be submitted again, or elsewhere" with scenarios {
+  input = """
+    offices Leeds Lyon Osaka
+    0 Leeds submits cut two collars
+    0 Leeds submits add a notch
+    0 Leeds submits add a notch
+    0 Leeds submits move the pocket
+    0 Lyon submits move the pocket
+    0 Leeds cancels #2
+    0 Leeds cancels #3
+    50 Leeds submits add a notch
+    """
+  stdout = """
+         0 ms  Leeds submits #1 cut two collars
+         0 ms  Leeds submits #2 add a notch
+         0 ms  Leeds submits #2 add a notch
+         0 ms  Leeds submits #3 move the pocket
+         0 ms  Lyon submits #3 move the pocket
+         0 ms  Leeds cancels #2 add a notch
+         0 ms  Leeds cancels #3 move the pocket
+         4 ms  Leeds issues a sheet with #1 #3
+         4 ms  Lyon issues a sheet with #1 #3
+        50 ms  Leeds submits #2 add a notch
+        52 ms  Leeds issues a sheet with #1-3
+
+    Edition 1: 2 corrections
+      issued by Leeds at 4 ms on try 2, accepted by Leeds, Lyon
+      issued by Lyon at 4 ms on try 2, accepted by Leeds, Lyon
+      + #1 cut two collars
+      + #3 move the pocket
+
+    Edition 2: 3 corrections
+      issued by Leeds at 52 ms on try 1, accepted by Leeds, Lyon
+      + #2 add a notch
+
+    3 sheets in 2 editions, with 3 of 3 corrections.
+
+    """
+  with_tool(() => {
+    expect run_command("play - {perfect}", input: input) == CommandResult { stdout }
+  })
+}
+
+test "a withdrawal can be cancelled" with scenarios {
+  input = """
+    offices Leeds Lyon Osaka
+    0 Leeds submits cut two collars
+    0 Leeds withdraws #1
+    1 Leeds cancels #2
+    """
+  stdout = """
+    Edition 1: 1 correction, 1 in force
+      #1 cut two collars
+
+    """
+  with_tool(() => {
+    expect run_command("play - {perfect} --edition newest", input: input)
+      == CommandResult { stdout }
+  })
+}
+
+test "a correction can't be cancelled while a notice that names it waits" with scenarios {
+  input = """
+    offices A B C
+    0 A submits cut two collars
+    0 A submits hem 30 cm
+    0 A replaces #2 with hem 3 cm
+    1 A cancels #2
+    """
+  stdout = """
+         0 ms  A submits #1 cut two collars
+         0 ms  A submits #2 hem 30 cm
+         0 ms  A submits #3 (replaces #2) hem 3 cm
+         1 ms  A can't cancel #2 hem 30 cm
+         2 ms  A issues a sheet with #1
+         4 ms  A issues a sheet with #1-3
+
+    Edition 1: 1 correction
+      issued by A at 2 ms on try 1, accepted by A, B
+      + #1 cut two collars
+
+    Edition 2: 3 corrections
+      issued by A at 4 ms on try 1, accepted by A, B
+      + #2 hem 30 cm
+      + #3 (replaces #2) hem 3 cm
+      strikes out #2 hem 30 cm
+
+    2 sheets in 2 editions, with 3 of 3 corrections.
+
+    """
+  with_tool(() => {
+    expect run_command("play - {perfect}", input: input) == CommandResult { stdout }
+  })
 }

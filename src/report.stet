@@ -120,7 +120,7 @@ fn issue_note(scenario: Scenario, sheet: Sheet, time: Int) -> Text {
 
 pub type Detail =
   | off
-  | events    // Submissions, crashes, restarts and sheets.
+  | events    // Submissions, cancels, crashes, restarts and sheets.
   | messages  // Those, and each message between offices.
 
 // Returns the timeline's line for a happening, or none if it's left out at this level of detail.
@@ -131,10 +131,12 @@ pub fn timeline_line(scenario: Scenario, detail: Detail, time: Int, happening: H
   text = match happening {
     :played(step) => match step.action {
       :submit(c) => "{names[step.office]} submits {label(scenario, c)}"
+      :cancel(c) => "{names[step.office]} cancels {label(scenario, c)}"
       :crash => "{names[step.office]} crashes"
       :restart => "{names[step.office]} restarts"
     }
     :turned_away(at, c) => "{names[at]} is down, and turns away {label(scenario, c)}"
+    :not_cancelled(at, c) => "{names[at]} can't cancel {label(scenario, c)}"
     :issued(sheet) => "{names[sheet.issuer]} issues a sheet with {numbers(sheet.corrections)}"
     :delivered(envelope) => "  {message_note(names, envelope)}"
     :lost(envelope) => "  {message_note(names, envelope)} (lost)"
@@ -145,7 +147,7 @@ pub fn timeline_line(scenario: Scenario, detail: Detail, time: Int, happening: H
 
 fn is_shown(detail: Detail, happening: Happening) -> Bool {
   match happening {
-    :played(_) | :turned_away(_, _) | :issued(_) => detail is not :off
+    :played(_) | :turned_away(_, _) | :not_cancelled(_, _) | :issued(_) => detail is not :off
     :delivered(envelope) | :lost(envelope) => detail is :messages and not envelope.is_local()
   }
 }

@@ -1,11 +1,11 @@
-// What happens to the offices from outside: submissions, crashes and restarts.
+// What happens to the offices from outside: submissions, cancels, crashes and restarts.
 import ./catalog { Catalog, leads_to, names }
 import ./office { Correction, OfficeId }
 
 // Simulated milliseconds since the start.
 pub type Time = Size
 
-pub type Action = submit(Correction) | crash | restart
+pub type Action = submit(Correction) | cancel(Correction) | crash | restart
 pub data Step { time: Time, office: OfficeId, action: Action }
 
 pub data Scenario {

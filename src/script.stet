@@ -2,6 +2,8 @@
 //
 //     offices Leeds Lyon Osaka
 //     0 Leeds submits Coat 114: cut two of the collar
+//     1 Leeds submits Skirt 207: the hem is 30 cm
+//     2 Leeds cancels #2
 //     5 Lyon crashes
 //     90 Osaka replaces #1 with Coat 114: cut four of the collar
 //     200 Lyon restarts
@@ -16,8 +18,9 @@ pub table Problem  | message: LogLine {
   repeated_office  | "two offices have the same name"
   bad_time         | "expected a time in whole milliseconds, from 0 to 2^56"
   unknown_office   | "expected the name of one of the offices after the time"
-  bad_action       | "expected `submits` and a correction, `withdraws`, `replaces`, or just `crashes` or `restarts`"
+  bad_action       | "expected `submits` and a correction, `withdraws`, `replaces`, `cancels`, or just `crashes` or `restarts`"
   bad_notice       | "expected `withdraws #N`, or `replaces #N with` and a wording"
+  bad_cancel       | "expected `cancels #N`"
   unknown_target   | "no earlier step has that correction"
   names_withdrawal | "a withdrawal can't be withdrawn or replaced"
   already_down     | "that office is already down"
@@ -109,6 +112,7 @@ fn parse_step(line: Str, offices: Map<Text, OfficeId>, edit given: Given) -> Ste
   action: Action = match (verb, rest.is_empty()) {
     ("submits", false) => :submit(given.add(:original(rest), time))
     ("withdraws" | "replaces", _) => :submit(given.add(parse_notice(verb, rest, time, given), time))
+    ("cancels", _) => :cancel(given.find(digits_of(rest) else fail Problem.bad_cancel, time))
     ("crashes", true) => :crash
     ("restarts", true) => :restart
     else => fail Problem.bad_action
@@ -122,8 +126,7 @@ fn parse_notice(verb: Str, rest: Str, time: Time, given: Given) -> Content {
   (number, after_number) = split_word(rest)
   (link, wording) = split_word(after_number)
 
-  digits = number.strip_prefix("#") else fail Problem.bad_notice
-  if digits.is_empty() or not digits.bytes.all(byte => byte.is_digit()) { fail Problem.bad_notice }
+  digits = digits_of(number) else fail Problem.bad_notice
   match (verb, link, wording.is_empty()) {
     ("withdraws", "", _) => :withdrawal(given.target(digits, time))
     ("replaces", "with", false) => :replacement(given.target(digits, time), wording)
@@ -131,13 +134,26 @@ fn parse_notice(verb: Str, rest: Str, time: Time, given: Given) -> Content {
   }
 }
 
-// Returns the correction that a notice at `time` names by these digits, which count from 1.
-fn Given.target(self, digits: Str, time: Time) -> Correction {
+// Returns the N of `#N`, or none if the text is anything else.
+fn digits_of(text: Str) -> Str? {
+  digits = try text.strip_prefix("#")
+  if digits.is_empty() or not digits.bytes.all(byte => byte.is_digit()) { return none }
+  digits
+}
+
+// Returns the correction that a step at `time` names by these digits, which count from 1.
+fn Given.find(self, digits: Str, time: Time) -> Correction {
   number = digits.to_int() else fail Problem.unknown_target
   if not 1 <= number <= @contents.size { fail Problem.unknown_target }
 
-  target = number - 1
-  if @first_times[target] > time { fail Problem.unknown_target }
+  correction = number - 1
+  if @first_times[correction] > time { fail Problem.unknown_target }
+  correction
+}
+
+// The same for a notice, which can't name a withdrawal.
+fn Given.target(self, digits: Str, time: Time) -> Correction {
+  target = @find(digits, time)
   if @contents[target] is :withdrawal(_) { fail Problem.names_withdrawal }
   target
 }
@@ -164,7 +180,7 @@ fn check_outages(steps: [(Int, Step)]) {
       :restart => if not down.swap_remove(step.office) {
         fail Mistake { line, problem: :already_up }
       }
-      :submit(_) => {}
+      :submit(_) | :cancel(_) => {}
     }
   }
 }

@@ -78,9 +78,36 @@ test "a notice's form is checked before what it names" {
 
 test "a number that no line above gives is no earlier step's, whatever its size" {
   number = each("0", "2", "3", "99999999999999999999")
-  expect parse(
-    "offices A\n0 A submits hem\n9 A withdraws #{number}\n0 A submits cuff"
-  ) fails Mistake { line: 3, problem: :unknown_target }
+  verb = each("withdraws", "cancels")
+  expect parse("offices A\n0 A submits hem\n9 A {verb} #{number}\n0 A submits cuff") fails Mistake {
+    line: 3,
+    problem: :unknown_target,
+  }
+}
+
+const with_cancels = """
+  offices A B
+  5 A submits hem
+  5 B withdraws #1
+  6 A cancels\t#02
+  5 B cancels #1
+  7 A submits cancels #1
+  """
+
+test "a cancel can name any correction, and gets no number" {
+  parsed = parse(with_cancels)
+  expect parsed.corrections == [:original("hem"), :withdrawal(0), :original("cancels #1")]
+  expect parsed.steps.map(step => step.action)
+    == [:submit(0), :submit(1), :cancel(0), :cancel(1), :submit(2)]
+}
+
+test "a cancel's form is checked before what it names" {
+  number = each("#1", "#9")
+  rest = each("", "1", "#", "# 1", "#+1", "#-1", "{number}x", "{number} now", "{number} #1")
+  expect parse("offices A\n0 A submits hem\n0 A cancels {rest}") fails Mistake {
+    line: 3,
+    problem: :bad_cancel,
+  }
 }
 
 type Low = Size where it <= 3
@@ -123,6 +150,15 @@ test "a correction's earliest time above counts, and a repeated notice is checke
   text = "offices A\n9 A submits hem\n5 A submits hem\n7 A submits hem\n5 A withdraws #1"
   expect parse(text).corrections.size == 2
   expect parse("{text}\n4 A withdraws #1") fails Mistake { line: 6, problem: :unknown_target }
+}
+
+test "a cancel needs a line above that gives its correction at the same time or earlier" {
+  text = "offices A\n9 A submits hem\n5 A submits hem\n5 A cancels #1"
+  expect parse(text).steps.size == 3
+  expect parse("{text}\n4 A cancels #1\n0 A submits hem") fails Mistake {
+    line: 5,
+    problem: :unknown_target,
+  }
 }
 
 type Garment = skirt | coat | robe | cape
@@ -221,13 +257,13 @@ test "only a submission has a wording" {
 }
 
 test "a damaged script is refused, or names only what exists" (position: u16, new_byte: u8?) {
-  var bytes = copy each(example, with_notices).bytes
+  var bytes = copy each(example, with_notices, with_cancels).bytes
   index = Int(position) % bytes.size
   if new_byte is some(byte) { bytes[index] = byte } else { bytes.truncate(index) }
 
   parsed = parse(bytes.utf8_lossy()) catch _ { return }
   for step in parsed.steps {
     expect step.office < parsed.offices.size
-    expect step.action is not :submit(correction) or correction < parsed.corrections.size
+    expect step.action is not :submit(c) | :cancel(c) or c < parsed.corrections.size
   }
 }

@@ -20,6 +20,7 @@ fn Network.timeout(self) -> Int { 2 * Int(@max_delay) + 1 }
 pub type Happening =
   | played(Step)
   | turned_away(OfficeId, Correction)
+  | not_cancelled(OfficeId, Correction)
   | delivered(Envelope)
   | lost(Envelope)  // By the network, or because its recipient was down.
   | issued(Sheet)
@@ -220,6 +221,10 @@ fn Simulation.play(edit self, step: Step, later_steps: [Step]) -> Happening {
     :submit(correction) => {
       if not @is_up(at) { return :turned_away(at, correction) }
       @apply(at, :submit(at, correction))
+    }
+    :cancel(correction) => {
+      if not @cluster.can_cancel(at, correction) { return :not_cancelled(at, correction) }
+      @apply(at, :cancel(at, correction))
     }
     :crash => @apply(at, :crash(at))
     :restart => {
