@@ -195,6 +195,12 @@ pub fn Cluster.new(office_count: OfficeCount, take catalog: Catalog) -> Cluster 
   }
 }
 
+pub fn Cluster.owed_anywhere(self) -> Corrections {
+  var owed = BitSet.new()
+  for member in @offices { owed.add_all(member.owed) }
+  owed
+}
+
 // What a waiting notice names can't be cancelled, since no sheet may have the one without the
 // other.
 pub fn Cluster.can_cancel(self, at: OfficeId, c: Correction) -> Bool {

@@ -911,3 +911,154 @@ test "a correction can't be cancelled while a notice that names it waits" with s
     expect run_command("play - {perfect}", input: input) == CommandResult { stdout }
   })
 }
+
+test "a cancelled correction gets no sheet, and is listed as cancelled" with scenarios {
+  input = """
+    offices Leeds Lyon Osaka
+    0 Leeds submits cut two collars
+    0 Leeds submits the hem is 30 cm
+    1 Leeds cancels #2
+    """
+  stdout = """
+         0 ms  Leeds submits #1 cut two collars
+         0 ms  Leeds submits #2 the hem is 30 cm
+         1 ms  Leeds cancels #2 the hem is 30 cm
+         2 ms  Leeds issues a sheet with #1
+
+    Edition 1: 1 correction
+      issued by Leeds at 2 ms on try 1, accepted by Leeds, Lyon
+      + #1 cut two collars
+
+    On no sheet
+      #2 the hem is 30 cm (cancelled)
+
+    1 sheet in 1 edition, with 1 of 2 corrections.
+
+    """
+  with_tool(() => {
+    expect run_command("play - {perfect}", input: input) == CommandResult { stdout }
+  })
+}
+
+test "a correction can be cancelled during an outage, and only once" with scenarios {
+  input = """
+    offices Leeds Lyon Osaka
+    0 Lyon crashes
+    0 Osaka crashes
+    10 Leeds submits cut two collars
+    20 Leeds submits the hem is 30 cm
+    30 Leeds submits the hem is 3 cm
+    40 Leeds cancels #2
+    41 Leeds cancels #2
+    50 Leeds cancels #1
+    100 Lyon restarts
+    """
+  stdout = """
+         0 ms  Lyon crashes
+         0 ms  Osaka crashes
+        10 ms  Leeds submits #1 cut two collars
+        20 ms  Leeds submits #2 the hem is 30 cm
+        30 ms  Leeds submits #3 the hem is 3 cm
+        40 ms  Leeds cancels #2 the hem is 30 cm
+        41 ms  Leeds can't cancel #2 the hem is 30 cm
+        50 ms  Leeds can't cancel #1 cut two collars
+       100 ms  Lyon restarts
+       102 ms  Leeds issues a sheet with #1
+       104 ms  Leeds issues a sheet with #1 #3
+
+    Edition 1: 1 correction
+      issued by Leeds at 102 ms on try 1, accepted by Leeds, Lyon
+      + #1 cut two collars
+
+    Edition 2: 2 corrections
+      issued by Leeds at 104 ms on try 1, accepted by Leeds, Lyon
+      + #3 the hem is 3 cm
+
+    On no sheet
+      #2 the hem is 30 cm (cancelled)
+
+    2 sheets in 2 editions, with 2 of 3 corrections.
+
+    """
+  with_tool(() => {
+    expect run_command("play - {perfect}", input: input) == CommandResult { stdout }
+  })
+}
+
+test "a cancelled correction is waiting if an office has it, and never turned away" with scenarios {
+  input = """
+    offices Leeds Lyon Osaka Porto
+    0 Osaka crashes
+    0 Porto crashes
+    10 Leeds submits cut two collars
+    10 Lyon submits add a notch
+    20 Leeds submits move the pocket
+    20 Lyon submits move the pocket
+    30 Leeds submits the hem is 30 cm
+    30 Osaka submits the hem is 30 cm
+    35 Leeds submits add a notch
+    40 Leeds cancels #2
+    40 Leeds cancels #3
+    40 Leeds cancels #4
+    """
+  stdout = """
+         0 ms  Osaka crashes
+         0 ms  Porto crashes
+        10 ms  Leeds submits #1 cut two collars
+        10 ms  Lyon submits #2 add a notch
+        20 ms  Leeds submits #3 move the pocket
+        20 ms  Lyon submits #3 move the pocket
+        30 ms  Leeds submits #4 the hem is 30 cm
+        30 ms  Osaka is down, and turns away #4 the hem is 30 cm
+        35 ms  Leeds submits #2 add a notch
+        40 ms  Leeds can't cancel #2 add a notch
+        40 ms  Leeds cancels #3 move the pocket
+        40 ms  Leeds cancels #4 the hem is 30 cm
+
+    On no sheet
+      #1 cut two collars (waiting for offices to restart)
+      #2 add a notch (waiting for offices to restart)
+      #3 move the pocket (waiting for offices to restart)
+      #4 the hem is 30 cm (cancelled)
+
+    0 sheets in 0 editions, with 0 of 4 corrections.
+
+    """
+  with_tool(() => {
+    expect run_command("play - {perfect}", input: input) == CommandResult { stdout }
+  })
+}
+
+test "what a notice brought in outlasts that notice, and can be cancelled itself" with scenarios {
+  input = """
+    offices A B
+    0 B crashes
+    1 A submits cut two collars
+    2 B submits hem 30 cm
+    2 B replaces #2 with hem 4 cm
+    3 A replaces #3 with hem 3 cm
+    4 A cancels #4
+    5 A cancels #3
+    """
+  stdout = """
+         0 ms  B crashes
+         1 ms  A submits #1 cut two collars
+         2 ms  B is down, and turns away #2 hem 30 cm
+         2 ms  B is down, and turns away #3 (replaces #2) hem 4 cm
+         3 ms  A submits #4 (replaces #3) hem 3 cm
+         4 ms  A cancels #4 (replaces #3) hem 3 cm
+         5 ms  A cancels #3 (replaces #2) hem 4 cm
+
+    On no sheet
+      #1 cut two collars (waiting for offices to restart)
+      #2 hem 30 cm (waiting for offices to restart)
+      #3 (replaces #2) hem 4 cm (cancelled)
+      #4 (replaces #3) hem 3 cm (cancelled)
+
+    0 sheets in 0 editions, with 0 of 4 corrections.
+
+    """
+  with_tool(() => {
+    expect run_command("play - {perfect}", input: input) == CommandResult { stdout }
+  })
+}

@@ -34,10 +34,13 @@ pub fn chain_lines(scenario: Scenario, outcome: Outcome) -> List<Text> {
 
   if issued.count() < scenario.corrections.size {
     lines.push("On no sheet")
+    owed = outcome.cluster.owed_anywhere()
     for correction in 0..scenario.corrections.size {
       if issued.has(correction) { continue }
-      reason = if outcome.cluster.submitted.has(correction) {
+      reason = if owed.has(correction) {
         "waiting for offices to restart"
+      } else if outcome.cluster.cancelled.has(correction) {
+        "cancelled"
       } else {
         "turned away by an office that was down"
       }
