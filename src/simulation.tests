@@ -185,6 +185,93 @@ test "once a majority are up, each office that's up issues all that it took" (
   }
 }
 
+// Makes up a busy run over a few corrections and notices, with outages and many cancels.
+fn scenario_with_cancels(office_count: Size, seed: u32) -> Scenario {
+  var rng = random.new(seed)
+  steps = List.filled_by(60, _ => {
+    action: Action = match rng.below(12) {
+      0 => :crash
+      1..=2 => :restart
+      3..=6 => :submit(rng.below(8))
+      else => :cancel(rng.below(8))
+    }
+
+    (Time(rng.below(80)), OfficeId(rng.below(office_count)), action)
+  })
+
+  originals = List.filled(4, Content.original("correction"))
+  notices: List<Content> = [
+    :replacement(0, "a"),
+    :replacement(0, "b"),
+    :replacement(4, "c"),
+    :withdrawal(6),
+  ]
+  Scenario { ..scenario_of(office_count, steps), corrections: originals + notices }
+}
+
+test "a run is the same without the steps that can't cancel" (
+  office_count: Few,
+  seed: u32,
+  loss: Percent,
+) {
+  scenario = scenario_with_cancels(office_count, seed)
+  network = Network { loss, repeats: 20, max_delay: 15 }
+
+  var steps = List<Step>(), with_them = List<(Int, Happening)>()
+  outcome = run(scenario, network, seed, (time, happening) => {
+    if happening is not :not_cancelled(_, _) { with_them.push((time, happening)) }
+    if happening is :played(step) { steps.push(step) }
+    if happening is :turned_away(at, c) {
+      steps.push(Step { time: Time(time), office: at, action: :submit(c) })
+    }
+  })
+
+  var without = List<(Int, Happening)>()
+  other = run(Scenario { ..scenario, steps }, network, seed, (time, happening) => {
+    without.push((time, happening))
+  })
+
+  expect with_them == without
+  expect outcome.cluster.cancelled == other.cluster.cancelled
+  expect outcome.cluster.owed_anywhere() == other.cluster.owed_anywhere()
+}
+
+// This goes by what the timeline shows. An office keeps what it takes until it cancels that.
+test "a correction is on a sheet or owed just if an office took it and didn't cancel it" (
+  office_count: Few,
+  seed: u32,
+  loss: Percent,
+) {
+  scenario = scenario_with_cancels(office_count, seed)
+  var kept = Set<(OfficeId, Correction)>(), issued = Set<(OfficeId, Correction)>()
+  outcome = run(scenario, Network { loss, repeats: 20, max_delay: 15 }, seed, (_, happening) => {
+    match happening {
+      :played(Step { office: at, action: :submit(given), .. }) => {
+        var next: Correction? = given
+        while next is some(c) {
+          kept.add((at, c))
+          next = scenario.corrections[c].target()
+        }
+      }
+      :played(Step { office: at, action: :cancel(c), .. }) => expect kept.swap_remove((at, c))
+      :issued(sheet) => for c in sheet.corrections.list() { issued.add((sheet.issuer, c)) }
+      else => {}
+    }
+  })
+
+  owed = outcome.cluster.owed_anywhere()
+  offices = outcome.cluster.offices
+  for c in 0..scenario.corrections.size {
+    is_kept = kept.any(one => one.1 == c)
+    expect is_kept == (owed.has(c) or issued.any(one => one.1 == c))
+    expect is_kept == offices.any(member => member.holds_or_owes(c))
+  }
+
+  if 2 * offices.count(member => member.is_up) > office_count {
+    expect kept.all(((at, c)) => not offices[at].is_up or issued.has((at, c)))
+  }
+}
+
 // Office 0 has one correction, and each turn is a time at which one of its peers crashes or
 // restarts. It can't know which are down, so their outages have no bearing on when it asks them.
 test "a silent peer is asked on time whenever it could hear, whatever its outages" (

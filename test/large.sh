@@ -52,3 +52,22 @@ replacements 0 1       # Nearly all wait for their offices' second sheets.
 replacements 1 100000  # The last brings in all the others.
 
 expect_totals 'with 100,000 of 100,000' random --crashes 0 --corrections 100000 --notices 100
+
+# An office that's at work on #1 takes 99,999 more, and then cancels each, starting with the last.
+# They're submitted by `verb`, in which %d is the number before their own.
+cancels() {
+  awk -v verb="$1" 'BEGIN {
+    print "offices 0 1 2"
+    print 0, 0, "submits first"
+    print 0, 0, "submits second"
+    for (n = 3; n <= 100000; n++) print 0, 0, sprintf(verb, n - 1), n
+    for (n = 100000; n >= 2; n--) print 0, 0, "cancels #" n
+  }' > script
+
+  expect_totals '1 sheet in 1 edition, with 1 of 100,000' play script
+  [ "$(grep -c '(cancelled)$' out)" = 99999 ] || { echo "$*: wrong number cancelled"; exit 1; }
+}
+
+cancels 'submits %d'
+cancels 'replaces #%d with'
+cancels 'replaces #2 with %d'
