@@ -24,10 +24,26 @@ pub spec fn names(catalog: Catalog, notice: Int, c: Int) -> Bool {
   catalog.get(notice) is some(:withdrawal(target) | :replacement(target, _)) and target == c
 }
 
-// Returns, for each correction, the notices that name it.
+// Whether `notices` lists, for each correction, just the notices that name it.
+pub spec fn lists_notices(catalog: Catalog, notices: [List<Correction>]) -> Bool {
+  notices.size == catalog.size and every c, listed in notices {
+    every notice: Int {
+      listed.any(one => one == notice) == names(catalog, notice, c)
+    }
+  }
+}
+
 pub fn notices_by_target(catalog: Catalog) -> List<List<Correction>> {
+  claim lists_notices(catalog, result)
+
   var notices = List.filled(catalog.size, List<Correction>())
   for notice, content in catalog {
+    invariant notices.size == catalog.size and every c, listed in notices {
+      every n: Int {
+        listed.any(one => one == n) == (n < notice and names(catalog, n, c))
+      }
+    }
+
     if content.target() is some(target) { notices[target].push(notice) }
   }
 

@@ -3,7 +3,9 @@
 part proofs/cluster
 
 import bitset { BitSet }
-import ./catalog { Catalog, is_complete, leads_further, leads_to, names, notices_by_target }
+import ./catalog {
+  Catalog, is_complete, leads_further, leads_to, lists_notices, names, notices_by_target,
+}
 import ./office {
   Answer, Correction, Corrections, Envelope, Input, Office, OfficeId, Sheet, contains, nest,
 }
@@ -66,9 +68,12 @@ pub type Cluster {
   claim every sheet in @sheets { is_complete(@catalog, sheet.corrections) }
   // A majority have accepted each sheet's exact set.
   claim every sheet in @sheets { has_majority(@offices, sheet) }
-  // No correction that was taken is ever lost: it's on a sheet, or an office still owes it.
+  // No correction that was taken is ever lost: it's on a sheet, an office still owes it, or it was
+  // cancelled.
   claim every c: Int {
-    if @submitted.has(c) { is_issued(@sheets, c) or is_owed(@offices, c) }
+    if @submitted.has(c) {
+      is_issued(@sheets, c) or is_owed(@offices, c) or @cancelled.has(c)
+    }
   }
   // An office that's up and owes a correction is at work on a sheet.
   claim every member in @offices { member.works_when_due() }
@@ -95,6 +100,7 @@ pub type Cluster {
   claim every _, envelope in @in_flight {
     is_vouched(@offices, @sheets, @latest_beginnings, envelope)
   }
+  claim lists_notices(@catalog, @notices)
   claim is_complete(@catalog, @submitted)
   claim every member in @offices { keeps_targets(@catalog, member) }
   claim every _, envelope in @in_flight { brings_targets(@catalog, @offices, envelope) }
@@ -123,6 +129,36 @@ pub spec fn Cluster.keeps_debts(self, earlier: Cluster) -> Bool {
   }
 }
 
+// Whether the office `at` is up, and `c` only waits there, and no notice that waits there names it.
+pub spec fn Cluster.is_cancellable(self, at: Int, c: Int) -> Bool {
+  0 <= at < @offices.size
+    and @offices[at].is_up
+    and @offices[at].owed.has(c)
+    and not @offices[at].held.has(c)
+    and every notice: Int {
+      if names(@catalog, notice, c) and @offices[at].owed.has(notice) {
+        @offices[at].held.has(notice)
+      }
+    }
+}
+
+// Whether the office `at` has stopped owing `c` since `earlier`, and all else that's owed, sent or
+// issued is the same.
+pub spec fn Cluster.only_takes_back(self, earlier: Cluster, at: Int, c: Int) -> Bool {
+  identical(@sheets, earlier.sheets)
+    and identical(@in_flight, earlier.in_flight)
+    and @next_message == earlier.next_message
+    and @offices.size == earlier.offices.size
+    and every id, member in @offices {
+      was = earlier.offices[id]
+      identical(member.held, was.held)
+        and identical(member.attempt, was.attempt)
+        and every other: Int {
+          member.owed.has(other) == (was.owed.has(other) and not (id == at and other == c))
+        }
+    }
+}
+
 // Whether `event` would be an input to the office `id`.
 pub spec fn Cluster.is_input_to(self, event: Event, id: Int) -> Bool {
   match event {
@@ -130,6 +166,13 @@ pub spec fn Cluster.is_input_to(self, event: Event, id: Int) -> Bool {
     :deliver(message) => @in_flight.get(message) is some(envelope) and envelope.to == id
     :discard(_) => false
   }
+}
+
+pub proof fn Cluster.owes_target(self, at: Int, notice: Int, c: Int) {
+  require @is_cancellable(at, notice), names(@catalog, notice, c)
+  claim @offices[at].owed.has(c)
+
+  prove keeps_targets(@catalog, @offices[at])
 }
 
 spec fn covers(set: Corrections, beginning: Beginning) -> Bool {
@@ -183,7 +226,7 @@ spec fn is_proposed(offices: [Office], sheet: Sheet) -> Bool {
 pub fn Cluster.new(office_count: OfficeCount, take catalog: Catalog) -> Cluster {
   claim result.catalog == catalog
   claim result.offices.size == office_count and result.sheets.is_empty()
-  claim every c: Int { not result.submitted.has(c) }
+  claim every c: Int { not result.submitted.has(c) and not result.cancelled.has(c) }
   claim every member in result.offices { member.is_up and member.attempt is none }
 
   offices = List.filled_by(office_count, id => Office(id, office_count))
@@ -196,6 +239,8 @@ pub fn Cluster.new(office_count: OfficeCount, take catalog: Catalog) -> Cluster 
 }
 
 pub fn Cluster.owed_anywhere(self) -> Corrections {
+  claim every c: Int { result.has(c) == is_owed(@offices, c) }
+
   var owed = BitSet.new()
   for member in @offices { owed.add_all(member.owed) }
   owed
@@ -204,6 +249,8 @@ pub fn Cluster.owed_anywhere(self) -> Corrections {
 // What a waiting notice names can't be cancelled, since no sheet may have the one without the
 // other.
 pub fn Cluster.can_cancel(self, at: OfficeId, c: Correction) -> Bool {
+  claim result == @is_cancellable(at, c)
+
   member = @offices[at]
   member.is_up and member.is_waiting(c) and not @notices[c].any(notice => member.is_waiting(notice))
 }
@@ -219,11 +266,26 @@ pub fn Cluster.apply(edit self, event: Event) {
     @submitted.has(c) == ((old @submitted).has(c) or is_taken)
   }
 
-  // The office that takes a correction owes it until it has issued it.
+  // The office that takes a correction owes it until it has issued or cancelled it.
   claim if event is :submit(at, c) and (old @offices)[at].is_up { @offices[at].owed.has(c) }
-  claim @keeps_debts(old self)
+  claim event is :cancel(_, _) or @keeps_debts(old self)
 
-  // From that moment it also holds or owes all that the correction leads to.
+  // A cancel takes back only its own correction at its own office, or else changes nothing.
+  claim if event is :cancel(at, c) {
+    if (old self).is_cancellable(at, c) {
+      @only_takes_back(old self, at, c)
+    } else {
+      identical(self, old self)
+    }
+  }
+
+  // `cancelled` gains just what's taken back.
+  claim every c: Int {
+    is_cancelled = event is :cancel(at, named) and named == c and (old self).is_cancellable(at, c)
+    @cancelled.has(c) == ((old @cancelled).has(c) or is_cancelled)
+  }
+
+  // From the moment that it takes a correction, it holds or owes all that that leads to.
   claim if event is :submit(at, given) and (old @offices)[at].is_up {
     every c: Int {
       if leads_to(@catalog, given, c) { @offices[at].holds_or_owes(c) }
@@ -304,7 +366,7 @@ fn Cluster.step(edit self, at: OfficeId, input: Input) {
   require at < @offices.size
   proved require match input {
     :submit(given) => @offices[at].is_up and has_targets(@catalog, @offices[at], given)
-    :cancel(c) => @can_cancel(at, c)
+    :cancel(c) => @is_cancellable(at, c)
     :receive(from, message) => is_true(@offices, Envelope { from, to: at, message })
       and is_known(@submitted, Envelope { from, to: at, message })
       and is_vouched(@offices, @sheets, @latest_beginnings, Envelope { from, to: at, message })
@@ -327,7 +389,11 @@ fn Cluster.step(edit self, at: OfficeId, input: Input) {
     every c in given { @offices[at].owed.has(c) }
   }
 
-  claim @keeps_debts(old self)
+  claim if input is :cancel(c) { @only_takes_back(old self, at, c) } else { @keeps_debts(old self) }
+  claim every c: Int {
+    @cancelled.has(c) == ((old @cancelled).has(c) or (input is :cancel(named) and named == c))
+  }
+
   claim @sheets.size >= (old @sheets).size
   claim every sheet in @sheets[(old @sheets).size..] { is_proposed(old @offices, sheet) }
   claim @records_beginnings(old self)

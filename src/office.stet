@@ -113,11 +113,12 @@ pub spec fn Office.has_just_begun(self, earlier: Office, has_issued: Bool) -> Bo
 }
 
 // An office is at work just when it's up and owes a correction, and doesn't wait once a majority
-// have answered.
+// have answered. Its work is for something that it's too late to cancel.
 pub spec fn Office.works_when_due(self) -> Bool {
   (@attempt is not none) == (@is_up and not @owed.is_empty())
     and if @attempt is some(attempt) {
       2 * attempt.answers.count(answer => answer is not :waiting) <= @office_count
+        and @held.has_any(@owed)
     }
 }
 
@@ -189,12 +190,24 @@ pub fn Office.handle(edit self, input: Input) -> Output {
     result.sends is [reply] and reply.message.is_answer(round, proposal, old @held)
   }
 
-  // It owes each correction that it takes until it issues a sheet that has it, and no longer.
+  // It owes each correction that it takes until it issues a sheet that has it, or cancels it before
+  // it holds it, and no longer.
   claim every c: Int {
     is_taken = old @is_up and input is :submit(given) and given.any(one => one == c)
     is_issued = result.sheet is some(sheet) and sheet.corrections.has(c)
-    @owed.has(c) == (((old @owed).has(c) or is_taken) and not is_issued)
+    is_cancelled = old @is_up and input is :cancel(named) and named == c and not (old @held).has(c)
+    @owed.has(c) == (((old @owed).has(c) or is_taken) and not is_issued and not is_cancelled)
   }
+
+  // A cancel sends and issues nothing, and changes only what's owed.
+  claim if input is :cancel(_) {
+    result.sends.is_empty()
+      and result.sheet is none
+      and identical(self, Office { ..old self, owed: @owed })
+  }
+
+  // Nothing is left waiting once a sheet is out.
+  claim if result.sheet is not none { contains(@held, @owed) }
 
   claim if input is :submit(given) and old @is_up {
     every c in given { @owed.has(c) }

@@ -5,8 +5,8 @@ part proofs/simulation
 import random
 import ./catalog { is_complete, is_given_or_named, leads_to }
 import ./cluster { Cluster, Event, MessageId }
-import ./office { Answer, Correction, Envelope, Office, OfficeId, Round, Sheet }
-import ./scenario { Scenario, Step, Time, is_taken, is_up_after }
+import ./office { Answer, Correction, Envelope, Office, OfficeId, Round, Sheet, contains }
+import ./scenario { Scenario, Step, Time, asks_to_cancel, is_taken, is_up_after }
 
 // At 100, a run would never end.
 pub type Percent = Int where 0 <= it <= 99
@@ -60,6 +60,20 @@ spec fn has_played(cluster: Cluster, steps: [Step], count: Int) -> Bool {
     and every id, member in cluster.offices { member.is_up == is_up_after(steps[..count], id) }
 }
 
+// Whether `c` has been cancelled, and a step after `index`, among the first `count`, asked that of
+// the same office.
+spec fn is_cancelled_after(
+  cluster: Cluster,
+  steps: [Step],
+  index: Int,
+  count: Int,
+  c: Int,
+) -> Bool {
+  cluster.cancelled.has(c)
+    and steps.get(index) is some(step)
+    and asks_to_cancel(steps, index + 1, count, step.office, c)
+}
+
 spec fn has_majority_up(cluster: Cluster) -> Bool {
   2 * cluster.offices.count(member => member.is_up) > cluster.offices.size
 }
@@ -91,13 +105,21 @@ pub fn run(
     is_complete(scenario.corrections, sheet.corrections)
   }
 
-  // If a run ends with a majority up, each office that's up has issued all that it took.
+  // If a run ends with a majority up, each office that's up has issued all that it took and didn't
+  // then cancel.
   claim if has_majority_up(result.cluster) {
     every index, step in scenario.steps_by_time() {
       every c: Int {
         if is_taken(scenario.corrections, scenario.steps_by_time(), index, c)
             and is_up_after(scenario.steps_by_time(), step.office) {
           result.cluster.has_issued(step.office, c)
+            or is_cancelled_after(
+              result.cluster,
+              scenario.steps_by_time(),
+              index,
+              scenario.steps.size,
+              c,
+            )
         }
       }
     }
@@ -145,6 +167,7 @@ pub fn run(
           and is_taken(scenario.corrections, steps, index, c)
           and is_up_after(steps, step.office) {
         simulation.cluster.has_issued(step.office, c)
+          or is_cancelled_after(simulation.cluster, steps, index, steps.size, c)
       }
     }
   } by {
@@ -214,6 +237,16 @@ fn Simulation.play(edit self, step: Step, later_steps: [Step]) -> Happening {
   claim @times_attempts(none)
   claim if @next_restart is none { has_no_restart(later_steps) }
   claim follows_step(@cluster, old @cluster, step)
+
+  // A cancel is shown as played just if it takes something back. If not, only the clock moves.
+  claim if step.action is :cancel(c) {
+    if (old @cluster).is_cancellable(step.office, c) {
+      result == :played(step)
+    } else {
+      result == :not_cancelled(step.office, c)
+        and identical(self, Simulation { ..old self, now: step.time })
+    }
+  }
 
   @now = step.time
   at = step.office

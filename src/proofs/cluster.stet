@@ -55,8 +55,8 @@ spec fn is_known(submitted: Corrections, envelope: Envelope) -> Bool {
   }
 }
 
-// An office holds what each notice that it holds names, and proposes the two together. What an owed
-// notice names may have gone out on a sheet already, and then it's held and not owed.
+// An office holds what each notice that it holds names, and proposes the two together. It owes what
+// a waiting notice names, even if it holds that too.
 spec fn keeps_targets(catalog: Catalog, member: Office) -> Bool {
   opaque
 
@@ -64,16 +64,18 @@ spec fn keeps_targets(catalog: Catalog, member: Office) -> Bool {
     and (if member.attempt is some(attempt) { is_complete(catalog, attempt.proposal) })
     and every notice: Int {
       every c: Int {
-        if member.owed.has(notice) and names(catalog, notice, c) { member.holds_or_owes(c) }
+        if member.owed.has(notice) and names(catalog, notice, c) {
+          member.held.has(notice) or member.owed.has(c)
+        }
       }
     }
 }
 
-// What each notice in `given` names is there too, unless the office that takes them has it.
+// What each notice in `given` names is there too, unless the office already has that notice.
 spec fn has_targets(catalog: Catalog, taker: Office, given: [Correction]) -> Bool {
   every notice in given {
     every c: Int {
-      if names(catalog, notice, c) { given.any(one => one == c) or taker.holds_or_owes(c) }
+      if names(catalog, notice, c) { given.any(one => one == c) or taker.holds_or_owes(notice) }
     }
   }
 }

@@ -1,10 +1,12 @@
 // Why a run follows its scenario, and can't end while an office could still issue a sheet.
 part of simulation
 
-// Nothing has been submitted or dropped since `earlier`, and no office has crashed or restarted.
+// Nothing has been submitted, cancelled or dropped since `earlier`, and no office has crashed or
+// restarted.
 spec fn is_undisturbed(cluster: Cluster, earlier: Cluster) -> Bool {
   cluster.catalog == earlier.catalog
     and (every c: Int { cluster.submitted.has(c) == earlier.submitted.has(c) })
+    and (every c: Int { cluster.cancelled.has(c) == earlier.cancelled.has(c) })
     and cluster.keeps_debts(earlier)
     and cluster.offices.size == earlier.offices.size
     and every id, member in cluster.offices { member.is_up == earlier.offices[id].is_up }
@@ -19,7 +21,12 @@ spec fn follows_step(cluster: Cluster, earlier: Cluster, step: Step) -> Bool {
   was_up = earlier.offices[step.office].is_up
 
   cluster.catalog == earlier.catalog
-    and cluster.keeps_debts(earlier)
+    and (if step.action is :cancel(c) and earlier.is_cancellable(step.office, c) {
+      cluster.only_takes_back(earlier, step.office, c) and cluster.cancelled.has(c)
+    } else {
+      cluster.keeps_debts(earlier)
+    })
+    and contains(cluster.cancelled, earlier.cancelled)
     and (if was_up and step.action is :submit(c) { cluster.owes_or_has_issued(step.office, c) })
     and (every c: Int {
       is_given = step.action is :submit(given) and leads_to(cluster.catalog, given, c)
@@ -27,7 +34,7 @@ spec fn follows_step(cluster: Cluster, earlier: Cluster, step: Step) -> Bool {
     })
     and every id, member in cluster.offices {
       member.is_up
-        == if id == step.office and step.action is not :submit(_) {
+        == if id == step.office and step.action is :crash | :restart {
           step.action is :restart
         } else {
           earlier.offices[id].is_up
@@ -35,13 +42,38 @@ spec fn follows_step(cluster: Cluster, earlier: Cluster, step: Step) -> Bool {
     }
 }
 
-// Each office owes or has issued all that was submitted to it while it was up, in the first `count`
-// steps.
+// Whether the office `at` owes or has issued `c`, or a notice that leads to it.
+spec fn is_promised(cluster: Cluster, at: Int, c: Int) -> Bool {
+  any given: Int {
+    cluster.owes_or_has_issued(at, given) and leads_to(cluster.catalog, given, c)
+  }
+}
+
+// All that an office took in the first `count` steps is promised there, or was then cancelled.
 spec fn accounts_for(cluster: Cluster, steps: [Step], count: Int) -> Bool {
   every index, step in steps {
-    if index < count and step.action is :submit(c) and is_taken(cluster.catalog, steps, index, c) {
-      cluster.owes_or_has_issued(step.office, c)
+    every c: Int {
+      if index < count and is_taken(cluster.catalog, steps, index, c) {
+        is_promised(cluster, step.office, c) or is_cancelled_after(cluster, steps, index, count, c)
+      }
     }
+  }
+}
+
+// A notice that's cancelled leaves what it names owed, and that leads to all the rest.
+proof fn stays_promised(cluster: Cluster, earlier: Cluster, step: Step, at: Int, c: Int) {
+  require follows_step(cluster, earlier, step), is_promised(earlier, at, c)
+  claim is_promised(cluster, at, c)
+    or (step.office == at
+      and step.action is :cancel(named)
+      and named == c
+      and cluster.cancelled.has(c))
+
+  if step.action is :cancel(notice)
+      and earlier.is_cancellable(step.office, notice)
+      and earlier.catalog.get(notice) is some(:withdrawal(target) | :replacement(target, _)) {
+    earlier.owes_target(step.office, notice, target)
+    prove cluster.owes_or_has_issued(step.office, target)
   }
 }
 
@@ -50,6 +82,17 @@ proof fn one_more_step(cluster: Cluster, earlier: Cluster, steps: [Step], done: 
   require has_played(earlier, steps, done), accounts_for(earlier, steps, done)
   claim has_played(cluster, steps, done + 1)
   claim accounts_for(cluster, steps, done + 1)
+
+  prove every index, step in steps {
+    every c: Int {
+      if index < done and is_promised(earlier, step.office, c) {
+        is_promised(cluster, step.office, c)
+          or is_cancelled_after(cluster, steps, index, done + 1, c)
+      }
+    }
+  } by {
+    stays_promised(cluster, earlier, steps[done], step.office, c)
+  }
 }
 
 spec fn is_scheduled(tasks: [Scheduled], timer: Timer) -> Bool {
@@ -130,8 +173,8 @@ proof fn issues_all_led_to(cluster: Cluster, at: Int, given: Int, c: Int) {
   claim cluster.has_issued(at, c)
 }
 
-// An office that owes nothing has issued each correction that was submitted to it, and that sheet
-// has all that the correction leads to.
+// An office that owes nothing has issued all that it promised, since a sheet has all that its
+// notices lead to.
 proof fn issues_what_it_took(cluster: Cluster, steps: [Step], index: Int, c: Int) {
   require has_played(cluster, steps, steps.size), accounts_for(cluster, steps, steps.size)
   require is_taken(cluster.catalog, steps, index, c), is_up_after(steps, steps[index].office)
@@ -140,7 +183,14 @@ proof fn issues_what_it_took(cluster: Cluster, steps: [Step], index: Int, c: Int
   }
 
   claim cluster.has_issued(steps[index].office, c)
+    or is_cancelled_after(cluster, steps, index, steps.size, c)
 
   at = steps[index].office
-  if steps[index].action is :submit(given) { issues_all_led_to(cluster, at, given, c) }
+  prove every given: Int {
+    if cluster.has_issued(at, given) and leads_to(cluster.catalog, given, c) {
+      cluster.has_issued(at, c)
+    }
+  } by {
+    issues_all_led_to(cluster, at, given, c)
+  }
 }
