@@ -38,12 +38,6 @@ pub fn notices_by_target(catalog: Catalog) -> List<List<Correction>> {
 
   var notices = List.filled(catalog.size, List<Correction>())
   for notice, content in catalog {
-    invariant notices.size == catalog.size and every c, listed in notices {
-      every n: Int {
-        listed.any(one => one == n) == (n < notice and names(catalog, n, c))
-      }
-    }
-
     if content.target() is some(target) { notices[target].push(notice) }
   }
 

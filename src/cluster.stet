@@ -168,13 +168,6 @@ pub spec fn Cluster.is_input_to(self, event: Event, id: Int) -> Bool {
   }
 }
 
-pub proof fn Cluster.owes_target(self, at: Int, notice: Int, c: Int) {
-  require @is_cancellable(at, notice), names(@catalog, notice, c)
-  claim @offices[at].owed.has(c)
-
-  prove keeps_targets(@catalog, @offices[at])
-}
-
 spec fn covers(set: Corrections, beginning: Beginning) -> Bool {
   contains(set, beginning.held) and contains(set, beginning.owed)
 }

@@ -126,6 +126,11 @@ proof fn keeps_all_led_to(catalog: Catalog, member: Office, given: Int, c: Int) 
   }
 }
 
+pub proof fn Cluster.owes_target(self, at: Int, notice: Int, c: Int) {
+  require @is_cancellable(at, notice), names(@catalog, notice, c)
+  claim @offices[at].owed.has(c)
+}
+
 // Two majorities share an office, and the sets that one office accepts nest.
 proof fn majorities_nest(offices: [Office], a: Sheet, b: Sheet) {
   require has_majority(offices, a), has_majority(offices, b)

@@ -73,7 +73,6 @@ proof fn stays_promised(cluster: Cluster, earlier: Cluster, step: Step, at: Int,
       and earlier.is_cancellable(step.office, notice)
       and earlier.catalog.get(notice) is some(:withdrawal(target) | :replacement(target, _)) {
     earlier.owes_target(step.office, notice, target)
-    prove cluster.owes_or_has_issued(step.office, target)
   }
 }
 
