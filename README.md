@@ -80,9 +80,40 @@ A sheet's other corrections, except withdrawals, are *in force*. `--edition N` o
 
 Replacements in force that go back to the same original are *rivals*. Neither wins, so they're listed under "Rival replacements" until a notice settles it. `random --notices 30` makes about 30 in 100 of its corrections notices.
 
+## Cancelling a correction
+
+A correction that's submitted while its office is at work on a sheet waits there for the next one. Until then the office can cancel it, as in examples/slip.txt:
+
+    offices Leeds Lyon Osaka
+    0 Leeds submits cut two collars
+    0 Leeds submits the hem is 30 cm
+    1 Leeds cancels #2
+    1 Leeds cancels #1
+
+That takes back Leeds's submissions of #2 so far, but it's too late for #1. `tmp/errata play examples/slip.txt` prints:
+
+         0 ms  Leeds submits #1 cut two collars
+         0 ms  Leeds submits #2 the hem is 30 cm
+         1 ms  Leeds cancels #2 the hem is 30 cm
+         1 ms  Leeds can't cancel #1 cut two collars
+        17 ms  Leeds issues a sheet with #1
+
+    Edition 1: 1 correction
+      issued by Leeds at 17 ms on try 1, accepted by Leeds, Lyon
+      + #1 cut two collars
+
+    On no sheet
+      #2 the hem is 30 cm (cancelled)
+
+    1 sheet in 1 edition, with 1 of 2 corrections.
+
+It's too late once the office has proposed the correction, or has seen it in a proposal or an answer. Nor can an office cancel while it's down, or cancel what it doesn't have, or what a notice that's waiting there names. Cancel that notice first. Cancelling a notice leaves what it names, which can then be cancelled too.
+
+`cancels` can name any correction that a line above gives at the same time or earlier, even a withdrawal. A cancelled correction keeps its number, and can still reach a sheet if it's submitted again or elsewhere, or if a notice brings it in. If it's on no sheet and some office still has it, it's listed as waiting. `random` makes no cancels.
+
 ## What's proved
 
-All of this holds for any number of offices, however submissions, crashes and restarts are timed, and however messages are delayed, lost or repeated. Notices count as corrections throughout.
+All of this holds for any number of offices, however submissions, cancels, crashes and restarts are timed, and however messages are delayed, lost or repeated. Notices count as corrections throughout.
 
 **The sheets** (src/office.stet and src/cluster.stet):
 
@@ -91,9 +122,11 @@ All of this holds for any number of offices, however submissions, crashes and re
 - A sheet contains every sheet that any office had issued when it began.
 - A sheet contains nothing that nobody submitted.
 - No sheet has a notice without the correction that it names.
-- From the moment that an office takes a notice, it holds or owes what that names, and what that names in turn.
+- An office that takes a notice at once holds or owes what that names, and what that names in turn. That stays so for as long as it holds or owes the notice.
 - A sheet is issued only after more than half of all the offices have accepted that exact set.
-- An office owes a correction that was submitted to it while it was up until it issues a sheet that has it, and no longer. So submitting one that's on the sheet under way issues no second sheet.
+- An office owes a correction that was submitted to it while it was up until it issues a sheet that has it or cancels it, and no longer. So submitting one that's on the sheet under way issues no second sheet.
+- A cancel takes a correction back just if its office is up, the correction only waits there, and no notice that waits there names it.
+- A cancel takes back only the correction that it names, and only at that office. It sends and issues nothing.
 - An office that's up answers each proposal by just what it holds, which leaves out a correction that only waits for its next sheet. One that's down sends and issues nothing.
 - Each try proposes all that its office holds, including all that its peers have told it that it lacks.
 - The acceptance that makes a majority for an office's current try issues the sheet.
@@ -103,7 +136,8 @@ In that model nobody forges or alters a message, and a crash doesn't erase an of
 **A run** (src/simulation.stet):
 
 - The offices take just the corrections that the scenario submits to an office that's up at that step, what the notices among those name, and so on. Steps go in order of time, and as written within one time.
-- If a run ends with a majority up, each office that's up has issued every correction that it took.
+- If a run ends with a majority up, each office that's up has issued every correction that it took. The one exception is a correction that some office has cancelled, and that a later step asked this office to cancel.
+- A step that can't cancel is reported as that, and changes nothing but the clock.
 
 Those start from the scenario as it was read or made up, and say nothing of a run that panics or never ends.
 
@@ -135,8 +169,9 @@ That doesn't say that a good script is accepted, that its offices are just the w
 
 - That a run ends, and doesn't panic. Sheets coming out at all rests on that.
 - The clock and the network: that messages are passed on at all, the times that are shown, how long messages take, how many are lost or repeated, and when a silent peer is asked again.
-- The rest of reading a script, including how its corrections are numbered, and that a notice comes no earlier than what it names. Reading the options, and the rest of making up a scenario from the seed.
-- The printed timeline and chain, the order of the sheets within an edition, and the list of corrections that are on no sheet. One test reads the printed chain back, and compares it with each sheet in the timeline.
+- The rest of reading a script, including how its corrections are numbered, and that a notice or a cancel comes no earlier than what it names. Reading the options, and the rest of making up a scenario from the seed.
+- That a correction which every office that took it has cancelled stays off the sheets, and that a whole run is the same without its steps that can't cancel.
+- The printed timeline and chain, the order of the sheets within an edition, and the list of corrections that are on no sheet, with their reasons. One test reads the printed chain back, and compares it with each sheet in the timeline.
 - Which edition `--edition` prints and how, and that strikes, whole sheets and rivals are listed once each and by number. One test works those out again from the printed chain's `+` lines.
 
 A script's names are checked as it's read. That each notice names a lower number, and not a withdrawal, is checked once before a run. None of the other proved rules is checked at run time.
