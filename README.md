@@ -115,31 +115,36 @@ It's too late once the office has proposed the correction, or has seen it in a p
 
 All of this holds for any number of offices, however submissions, cancels, crashes and restarts are timed, and however messages are delayed, lost or repeated. Notices count as corrections throughout.
 
-**The sheets** (src/office.stet and src/cluster.stet):
+An office *takes* what's submitted to it while it's up, along with whatever a notice brings in. It *holds* a correction once it has proposed it, or has seen it in a proposal or an answer. One that it has taken but doesn't yet hold *only waits* there.
+
+**The sheets** (src/cluster.stet):
 
 - Of any two issued sheets, one contains every correction on the other.
-- A sheet includes all the corrections that its office held when it began, and all that were waiting there for a sheet.
+- A sheet includes all the corrections that its office held when it began, and all that were waiting there.
 - A sheet contains every sheet that any office had issued when it began.
-- A sheet contains nothing that nobody submitted.
+- A sheet contains nothing that nobody submitted. It can have a correction that was turned away or cancelled, if a notice or another submission brought it in.
 - No sheet has a notice without the correction that it names.
-- An office that takes a notice at once holds or owes what that names, and what that names in turn. That stays so for as long as it holds or owes the notice.
 - A sheet is issued only after more than half of all the offices have accepted that exact set.
-- An office owes a correction that was submitted to it while it was up until it issues a sheet that has it or cancels it, and no longer. So submitting one that's on the sheet under way issues no second sheet.
-- A cancel takes a correction back just if its office is up, the correction only waits there, and no notice that waits there names it.
-- A cancel takes back only the correction that it names, and only at that office. It sends and issues nothing.
-- An office that's up answers each proposal by just what it holds, which leaves out a correction that only waits for its next sheet. One that's down sends and issues nothing.
-- Each try proposes all that its office holds, including all that its peers have told it that it lacks.
-- The acceptance that makes a majority for an office's current try issues the sheet.
 
-In that model nobody forges or alters a message, and a crash doesn't erase an office's corrections or its round number.
+**An office** (src/office.stet and src/cluster.stet):
+
+- It owes a sheet for each submission that it takes, until it issues one with that correction or cancels the submission, and no longer. So submitting a correction that's on the sheet under way issues no second sheet.
+- From the moment that it takes a notice, and for as long as it has that notice, it also has what the notice names, and what that names in turn.
+- While it's up, it answers each proposal by what it holds, and leaves out what only waits. While it's down, it sends and issues nothing.
+- Each of its tries proposes all that it holds, including all that its peers have said it lacks.
+- It issues the sheet as soon as a majority have accepted its current try.
+- A cancel works exactly when the office is up, the correction only waits there, and no notice that waits there names it.
+- A cancel takes back only the correction that it names, and only at that office. It sends and issues nothing.
+
+The proofs assume that nobody forges or alters a message, and that a crash doesn't erase an office's corrections or its count of its own proposals.
 
 **A run** (src/simulation.stet):
 
-- The offices take just the corrections that the scenario submits to an office that's up at that step, what the notices among those name, and so on. Steps go in order of time, and as written within one time.
-- If a run ends with a majority up, each office that's up has issued every correction that it took. The one exception is a correction that some office has cancelled, and that a later step asked this office to cancel.
-- A step that can't cancel is reported as that, and changes nothing but the clock.
+- The offices take exactly the corrections that are submitted to an office that's up, and those that the notices among them bring in. Steps go in order of time, and as written within one time.
+- If a run ends with a majority up, each office that's up has issued every correction that it took. That leaves out a correction that it was later asked to cancel, if a cancel of it worked there or at any other office.
+- A step that can't cancel changes nothing but the clock. Its line in the timeline is only tested.
 
-Those start from the scenario as it was read or made up, and say nothing of a run that panics or never ends.
+Those start from the steps as they were read or made up, and say nothing of a run that panics or never ends.
 
 **The chain** (src/chain.stet):
 
@@ -153,10 +158,10 @@ Those stop at the list of editions, before it's put into words.
 
 - A sheet's struck-out corrections are just those that a notice on it names. Those in force are just the rest, except withdrawals.
 - A correction that's struck out on a sheet is never in force on a newer one.
-- An original is listed as having rivals just if two or more replacements in force go back to it, and then with exactly those.
-- An edition strikes out just what the notices that it adds name, and no earlier edition's did.
+- An original's rivals are all the replacements in force that go back to it, and are listed exactly when there are two or more.
+- A correction is listed as struck out under just the first edition that has a notice naming it.
 
-Those also stop before the words, and don't cover which sheet is picked for printing.
+Those are also about the lists and not the printed words, and don't cover which sheet is picked for printing.
 
 **A script** (src/script.stet):
 
@@ -170,7 +175,8 @@ That doesn't say that a good script is accepted, that its offices are just the w
 - That a run ends, and doesn't panic. Sheets coming out at all rests on that.
 - The clock and the network: that messages are passed on at all, the times that are shown, how long messages take, how many are lost or repeated, and when a silent peer is asked again.
 - The rest of reading a script, including how its corrections are numbered, and that a notice or a cancel comes no earlier than what it names. Reading the options, and the rest of making up a scenario from the seed.
-- That a correction which every office that took it has cancelled stays off the sheets, and that a whole run is the same without its steps that can't cancel.
+- That a correction stays off the sheets once it's cancelled at every office that took it, including any where a notice brought it in.
+- That a whole run is the same without its steps that can't cancel.
 - The printed timeline and chain, the order of the sheets within an edition, and the list of corrections that are on no sheet, with their reasons. One test reads the printed chain back, and compares it with each sheet in the timeline.
 - Which edition `--edition` prints and how, and that strikes, whole sheets and rivals are listed once each and by number. One test works those out again from the printed chain's `+` lines.
 
