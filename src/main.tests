@@ -1062,3 +1062,102 @@ test "what a notice brought in outlasts that notice, and can be cancelled itself
     expect run_command("play - {perfect}", input: input) == CommandResult { stdout }
   })
 }
+
+test "a cancelled slip stays off the sheets when its withdrawal is cancelled too" with scenarios {
+  input = """
+    offices A B C
+    0 A submits collar
+    0 A submits hem 30 cm
+    0 A cancels #2
+    1 A withdraws #2
+    1 A cancels #3
+    """
+  stdout = """
+         0 ms  A submits #1 collar
+         0 ms  A submits #2 hem 30 cm
+         0 ms  A cancels #2 hem 30 cm
+         1 ms  A submits #3 (withdraws #2)
+         1 ms  A cancels #3 (withdraws #2)
+         2 ms  A issues a sheet with #1
+
+    Edition 1: 1 correction
+      issued by A at 2 ms on try 1, accepted by A, B
+      + #1 collar
+
+    On no sheet
+      #2 hem 30 cm (cancelled)
+      #3 (withdraws #2) (cancelled)
+
+    1 sheet in 1 edition, with 1 of 3 corrections.
+
+    """
+  with_tool(() => {
+    expect run_command("play - {perfect}", input: input) == CommandResult { stdout }
+  })
+}
+
+test "a slip that's withdrawn first can still be cancelled, and stays off the sheets"
+    with scenarios {
+  input = """
+    offices A B C
+    0 A submits collar
+    0 A submits hem 30 cm
+    0 A withdraws #2
+    1 A cancels #2
+    1 A cancels #3
+    """
+  stdout = """
+         0 ms  A submits #1 collar
+         0 ms  A submits #2 hem 30 cm
+         0 ms  A submits #3 (withdraws #2)
+         1 ms  A cancels #2 hem 30 cm
+         1 ms  A cancels #3 (withdraws #2)
+         2 ms  A issues a sheet with #1
+
+    Edition 1: 1 correction
+      issued by A at 2 ms on try 1, accepted by A, B
+      + #1 collar
+
+    On no sheet
+      #2 hem 30 cm (cancelled)
+      #3 (withdraws #2) (cancelled)
+
+    1 sheet in 1 edition, with 1 of 3 corrections.
+
+    """
+  with_tool(() => {
+    expect run_command("play - {perfect}", input: input) == CommandResult { stdout }
+  })
+}
+
+test "another office's cancelled notices don't publish a cancelled slip" with scenarios {
+  input = """
+    offices A B C
+    0 A submits collar
+    0 B submits notch
+    0 A submits hem 30 cm
+    0 A cancels #3
+    1 B replaces #3 with hem 4 cm
+    1 B withdraws #4
+    1 B cancels #4
+    1 B cancels #5
+    """
+  stdout = """
+    Edition 1: 2 corrections
+      issued by A at 4 ms on try 2, accepted by A, B
+      issued by B at 4 ms on try 2, accepted by A, B
+      + #1 collar
+      + #2 notch
+
+    On no sheet
+      #3 hem 30 cm (cancelled)
+      #4 (replaces #3) hem 4 cm (cancelled)
+      #5 (withdraws #4) (cancelled)
+
+    2 sheets in 1 edition, with 2 of 5 corrections.
+
+    """
+  with_tool(() => {
+    expect run_command("play - {perfect} --timeline off", input: input) == CommandResult { stdout }
+  })
+}
