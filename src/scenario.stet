@@ -66,3 +66,28 @@ pub spec fn is_taken(catalog: Catalog, steps: [Step], index: Int, c: Int) -> Boo
     and leads_to(catalog, given, c)
     and is_up_after(steps[..index], step.office)
 }
+
+// Whether the step at `index` is a submission that its own office later took back. `cancels` has
+// the position of each cancel that worked.
+pub spec fn is_taken_back(steps: [Step], cancels: [Int], index: Int) -> Bool {
+  steps.get(index) is some(step) and step.action is :submit(given) and any later in cancels {
+    later > index
+      and steps.get(later) is some(cancel)
+      and cancel.office == step.office
+      and cancel.action is :cancel(named)
+      and named == given
+  }
+}
+
+// Whether the office `at` took a submission of `c` itself in the first `count` steps, and didn't
+// cancel it.
+pub spec fn is_kept(steps: [Step], cancels: [Int], count: Int, at: Int, c: Int) -> Bool {
+  any index, step in steps {
+    index < count
+      and step.office == at
+      and step.action is :submit(given)
+      and given == c
+      and is_up_after(steps[..index], at)
+      and not is_taken_back(steps, cancels, index)
+  }
+}

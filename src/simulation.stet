@@ -6,7 +6,8 @@ import random
 import ./catalog { is_complete, is_given_or_named, leads_to }
 import ./cluster { Cluster, Event, MessageId }
 import ./office { Answer, Correction, Envelope, Office, OfficeId, Round, Sheet, contains }
-import ./scenario { Scenario, Step, Time, asks_to_cancel, is_taken, is_up_after }
+import ./scenario { Scenario, Step, Time, asks_to_cancel, is_kept, is_taken, is_up_after }
+import ./standing { is_in_force }
 
 // At 100, a run would never end.
 pub type Percent = Int where 0 <= it <= 99
@@ -28,6 +29,8 @@ pub type Happening =
 pub data Outcome {
   cluster: Cluster,
   issue_times: List<Int>,  // One for each of the cluster's sheets.
+  // The position, among the steps in order of time, of each cancel that was shown as played.
+  cancels: ProofOnly<List<Int>>,
 }
 
 data Timer { office: OfficeId, round: Round }
@@ -105,6 +108,18 @@ pub fn run(
     is_complete(scenario.corrections, sheet.corrections)
   }
 
+  // No correction is in force on a sheet unless some office took a submission of that very
+  // correction, and didn't cancel it.
+  claim every sheet in result.cluster.sheets {
+    every c: Int {
+      if is_in_force(scenario.corrections, sheet.corrections, c) {
+        any at in 0..scenario.offices.size {
+          is_kept(scenario.steps_by_time(), result.cancels, scenario.steps.size, at, c)
+        }
+      }
+    }
+  }
+
   // If a run ends with a majority up, each office that's up has issued all that it took and didn't
   // then cancel.
   claim if has_majority_up(result.cluster) {
@@ -133,6 +148,7 @@ pub fn run(
     next_restart: first_restart(steps),
   }
 
+  spec var cancels: List<Int> = []
   for done, step in steps {
     invariant has_played(simulation.cluster, steps, done)
     invariant accounts_for(simulation.cluster, steps, done)
@@ -143,6 +159,12 @@ pub fn run(
     simulation.run_tasks(step.time, observe)
     spec earlier = simulation.cluster
     happening = simulation.play(step, steps[done + 1..])
+    spec cancels = if happening is :played(_) and step.action is :cancel(_) {
+      cancels + [done]
+    } else {
+      cancels
+    }
+
     proof one_more_step(simulation.cluster, earlier, steps, done)
     observe(step.time, happening)
     simulation.note_sheets(observe)
@@ -174,7 +196,11 @@ pub fn run(
     issues_what_it_took(simulation.cluster, steps, index, c)
   }
 
-  Outcome { cluster: take simulation.cluster, issue_times: take simulation.issue_times }
+  Outcome {
+    cluster: take simulation.cluster,
+    issue_times: take simulation.issue_times,
+    cancels: proof_only(cancels),
+  }
 }
 
 fn first_restart(steps: [Step]) -> Time? {

@@ -209,12 +209,36 @@ fn scenario_with_cancels(office_count: Size, seed: u32) -> Scenario {
   Scenario { ..scenario_of(office_count, steps), corrections: originals + notices }
 }
 
+// Makes up a run in which most submissions are cancelled soon after, and most are notices, which
+// often name a correction that's cancelled too.
+fn scenario_with_slips(office_count: Size, seed: u32) -> Scenario {
+  var rng = random.new(seed)
+  corrections = List.filled_by(24, c => match c % 4 {
+    0 => Content.original("correction")
+    1..=2 => :replacement(Size(c - 1 - rng.below(c % 4)), "replacement")
+    else => :withdrawal(Size(c - 1 - rng.below(3)))
+  })
+
+  var steps = List<(Time, OfficeId, Action)>()
+  for _ in 0..40 {
+    (time, at, c) = (Time(rng.below(60)), OfficeId(rng.below(office_count)), rng.below(24))
+    steps.push((time, at, :submit(c)))
+    if rng.below(5) > 0 { steps.push((time + rng.below(12), at, :cancel(c))) }
+    if rng.below(8) == 0 {
+      steps.push((time + 1, at, if c < 8 { :crash } else { :restart }))
+    }
+  }
+
+  Scenario { ..scenario_of(office_count, steps), corrections }
+}
+
 test "a run is the same without the steps that can't cancel" (
   office_count: Few,
   seed: u32,
   loss: Percent,
 ) {
-  scenario = scenario_with_cancels(office_count, seed)
+  scenario =
+    each(scenario_with_cancels(office_count, seed), scenario_with_slips(office_count, seed))
   network = Network { loss, repeats: 20, max_delay: 15 }
 
   var steps = List<Step>(), with_them = List<(Int, Happening)>()
@@ -242,7 +266,8 @@ test "a correction is on a sheet or owed just if an office took it and didn't ca
   seed: u32,
   loss: Percent,
 ) {
-  scenario = scenario_with_cancels(office_count, seed)
+  scenario =
+    each(scenario_with_cancels(office_count, seed), scenario_with_slips(office_count, seed))
   var kept = Set<(OfficeId, Correction)>(), issued = Set<(OfficeId, Correction)>()
   outcome = run(scenario, Network { loss, repeats: 20, max_delay: 15 }, seed, (_, happening) => {
     match happening {
@@ -269,6 +294,29 @@ test "a correction is on a sheet or owed just if an office took it and didn't ca
 
   if 2 * offices.count(member => member.is_up) > office_count {
     expect kept.all(((at, c)) => not offices[at].is_up or issued.has((at, c)))
+  }
+}
+
+test "what's in force was itself submitted at some office, and not cancelled there" (
+  office_count: Few,
+  seed: u32,
+  loss: Percent,
+) {
+  scenario =
+    each(scenario_with_cancels(office_count, seed), scenario_with_slips(office_count, seed))
+  var kept = Set<(OfficeId, Correction)>()
+  outcome = run(scenario, Network { loss, repeats: 20, max_delay: 15 }, seed, (_, happening) => {
+    match happening {
+      :played(Step { office: at, action: :submit(c), .. }) => kept.add((at, c))
+      :played(Step { office: at, action: :cancel(c), .. }) => _ = kept.swap_remove((at, c))
+      else => {}
+    }
+  })
+
+  for sheet in outcome.cluster.sheets {
+    for c in standing.on_sheet(scenario.corrections, sheet.corrections).in_force {
+      expect kept.any(one => one.1 == c)
+    }
   }
 }
 

@@ -14,7 +14,7 @@ spec fn is_struck_out(catalog: Catalog, sheet: Corrections, c: Int) -> Bool {
   sheet.has(c) and any notice: Int { sheet.has(notice) and names(catalog, notice, c) }
 }
 
-spec fn is_in_force(catalog: Catalog, sheet: Corrections, c: Int) -> Bool {
+pub spec fn is_in_force(catalog: Catalog, sheet: Corrections, c: Int) -> Bool {
   sheet.has(c)
     and not is_struck_out(catalog, sheet, c)
     and catalog.get(c) is not some(:withdrawal(_))
