@@ -55,7 +55,7 @@ A script can withdraw or replace a correction by its number, as examples/hem.txt
     200 Leeds withdraws #1
     300 Lyon replaces #2 with the hem allowance is 4 cm
 
-Each of the last two steps submits a *notice*, which is a correction like any other. It has to name one that a line above gives at the same time or earlier, and that isn't a withdrawal. An office that takes a notice also takes what it names, and what that names in turn. Nothing leaves a sheet, so sheets still nest, but what a notice names is *struck out* for good. The chain ends:
+Each of the last two steps submits a *notice*, which is a correction like any other. It has to name one that a line above gives at the same time or earlier, and that isn't a withdrawal. A notice *leads to* what it names, and to what that names in turn, and brings all of that onto its sheet. Nothing leaves a sheet, so sheets still nest, but what a notice names is *struck out* for good. The chain ends:
 
     Edition 3: 3 corrections
       issued by Leeds at 210 ms on try 1, accepted by Leeds, Lyon
@@ -107,9 +107,11 @@ That takes back Leeds's submissions of #2 so far, but it's too late for #1. `tmp
 
     1 sheet in 1 edition, with 1 of 2 corrections.
 
-It's too late once the office has proposed the correction, or has seen it in a proposal or an answer. Nor can an office cancel while it's down, or cancel what it doesn't have, or what a notice that's waiting there names. Cancel that notice first. Cancelling a notice leaves what it names, which can then be cancelled too.
+It's too late once the office has proposed the correction, or has seen it in a proposal or an answer. Nor can an office cancel while it's down, or without an uncancelled submission of its own. A notice that names the correction is no obstacle.
 
-`cancels` can name any correction that a line above gives at the same time or earlier, even a withdrawal. A cancelled correction keeps its number, and can still reach a sheet if it's submitted again or elsewhere, or if a notice brings it in. If it's on no sheet and some office still has it, it's listed as waiting. `random` makes no cancels.
+A correction waits at an office only while it, or a notice that leads to it, has an uncancelled submission there. So cancelling a notice also takes back what only that notice brought in. What the office already holds, it keeps.
+
+`cancels` can name any correction that a line above gives at the same time or earlier, even a withdrawal. A cancelled correction keeps its number, and can still reach a sheet if it's submitted again or elsewhere. It can also go out with a notice, struck out. If it's on no sheet and some office still has it, even through a notice, it's listed as waiting. `random` makes no cancels.
 
 ## What's proved
 

@@ -24,26 +24,6 @@ pub spec fn names(catalog: Catalog, notice: Int, c: Int) -> Bool {
   catalog.get(notice) is some(:withdrawal(target) | :replacement(target, _)) and target == c
 }
 
-// Whether `notices` lists, for each correction, just the notices that name it.
-pub spec fn lists_notices(catalog: Catalog, notices: [List<Correction>]) -> Bool {
-  notices.size == catalog.size and every c, listed in notices {
-    every notice: Int {
-      listed.any(one => one == notice) == names(catalog, notice, c)
-    }
-  }
-}
-
-pub fn notices_by_target(catalog: Catalog) -> List<List<Correction>> {
-  claim lists_notices(catalog, result)
-
-  var notices = List.filled(catalog.size, List<Correction>())
-  for notice, content in catalog {
-    if content.target() is some(target) { notices[target].push(notice) }
-  }
-
-  notices
-}
-
 // Whether `c` is `given`, or what that names, or what that names in turn.
 pub spec fn leads_to(catalog: Catalog, given: Int, c: Int) -> Bool {
   decreases max(given, 0)
@@ -62,22 +42,23 @@ pub spec fn is_complete(catalog: Catalog, set: Corrections) -> Bool {
   }
 }
 
-pub proof fn leads_further(catalog: Catalog, given: Int, notice: Int, c: Int) {
-  require leads_to(catalog, given, notice), names(catalog, notice, c)
-  decreases max(given, 0)
-  claim leads_to(catalog, given, c)
-
-  if given != notice and catalog[given].target() is some(target) {
-    leads_further(catalog, target, notice, c)
-  }
+// Whether `c` is in `given`, or a notice there leads to it.
+pub spec fn brings_in(catalog: Catalog, given: Corrections, c: Int) -> Bool {
+  any first: Int { given.has(first) and leads_to(catalog, first, c) }
 }
 
-pub proof fn is_given_or_named(catalog: Catalog, given: Int, c: Int) {
-  require leads_to(catalog, given, c)
-  decreases max(given, 0)
-  claim given == c or any notice: Int { names(catalog, notice, c) }
+// Adds each of `given` to `set`, with what it names, and so on. The set already has all that its
+// own notices lead to, so this stops at the first that it has, and a long line of replacements is
+// cheap.
+pub fn bring_in(catalog: Catalog, given: Corrections, edit set: Corrections) {
+  proved require is_complete(catalog, set)
+  claim is_complete(catalog, set)
+  claim every c: Int {
+    set.has(c) == ((old set).has(c) or brings_in(catalog, given, c))
+  }
 
-  if given != c and catalog[given].target() is some(target) {
-    is_given_or_named(catalog, target, c)
+  for first in given.list() {
+    var next: Correction? = first
+    while next is some(c) and set.add(c) { next = catalog[c].target() }
   }
 }

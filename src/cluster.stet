@@ -3,9 +3,7 @@
 part proofs/cluster
 
 import bitset { BitSet }
-import ./catalog {
-  Catalog, is_complete, leads_further, leads_to, lists_notices, names, notices_by_target,
-}
+import ./catalog { Catalog, bring_in, brings_in, is_complete, names }
 import ./office {
   Answer, Correction, Corrections, Envelope, Input, Office, OfficeId, Sheet, contains, nest,
 }
@@ -33,13 +31,9 @@ data Beginning {
 
 pub type Cluster {
   pub readonly catalog: Catalog,
-  // The notices that name each correction, so that a cancel needn't look through all that waits.
-  notices: List<List<Correction>>,
   pub readonly offices: List<Office>,
   pub readonly in_flight: Map<MessageId, Envelope> = Map(),
   pub readonly next_message: MessageId = 0,
-  // What was submitted to an office that was up, and what the notices among those lead to.
-  pub readonly submitted: Corrections = BitSet.new(),
   // What has ever been cancelled, at any office.
   pub readonly cancelled: Corrections = BitSet.new(),
   // In the order they were issued.
@@ -62,32 +56,25 @@ pub type Cluster {
       if at < issued_before { contains(sheet.corrections, earlier.corrections) }
     }
   }
-  // A sheet contains nothing that nobody submitted.
-  claim every sheet in @sheets { contains(@submitted, sheet.corrections) }
+  // Each correction on a sheet has an uncancelled submission, or else a notice there names it.
+  claim every sheet in @sheets { is_backed(@catalog, @offices, sheet.corrections) }
   // No sheet has a notice without the correction that it names.
   claim every sheet in @sheets { is_complete(@catalog, sheet.corrections) }
   // A majority have accepted each sheet's exact set.
   claim every sheet in @sheets { has_majority(@offices, sheet) }
-  // No correction that was taken is ever lost: it's on a sheet, an office still owes it, or it was
-  // cancelled.
-  claim every c: Int {
-    if @submitted.has(c) {
-      is_issued(@sheets, c) or is_owed(@offices, c) or @cancelled.has(c)
+  // No uncancelled submission is ever lost: its own office still owes it, or has issued it.
+  claim every id, member in @offices {
+    every c: Int {
+      if member.submitted.has(c) { member.owed.has(c) or is_issued(@sheets, id, c) }
     }
   }
   // An office that's up and owes a correction is at work on a sheet.
   claim every member in @offices { member.works_when_due() }
   // The rest is what keeps those true.
   claim every id, member in @offices {
-    member.id == id
-      and member.office_count == @offices.size
-      and has_true_votes(@offices, member)
-      and contains(@submitted, member.held)
-      and contains(@submitted, member.owed)
+    member.id == id and member.office_count == @offices.size and has_true_votes(@offices, member)
   }
-  claim every _, envelope in @in_flight {
-    is_true(@offices, envelope) and is_known(@submitted, envelope)
-  }
+  claim every _, envelope in @in_flight { is_true(@offices, envelope) }
   claim @latest_beginnings.size == @offices.size and every id, member in @offices {
     beginning = @latest_beginnings[id]
     beginning.sheet_count <= @sheets.size
@@ -100,50 +87,39 @@ pub type Cluster {
   claim every _, envelope in @in_flight {
     is_vouched(@offices, @sheets, @latest_beginnings, envelope)
   }
-  claim lists_notices(@catalog, @notices)
-  claim is_complete(@catalog, @submitted)
   claim every member in @offices { keeps_targets(@catalog, member) }
   claim every _, envelope in @in_flight { brings_targets(@catalog, @offices, envelope) }
 
-spec fn is_issued(sheets: [Sheet], c: Int) -> Bool {
-  any sheet in sheets { sheet.corrections.has(c) }
+// Whether some office has a submission of `c` that's uncancelled, and that it's too late to cancel.
+spec fn is_firm(offices: [Office], c: Int) -> Bool {
+  any member in offices { member.submitted.has(c) and member.held.has(c) }
 }
 
-spec fn is_owed(offices: [Office], c: Int) -> Bool {
-  any member in offices { member.owed.has(c) }
-}
-
-pub spec fn Cluster.has_issued(self, at: Int, c: Int) -> Bool {
-  any sheet in @sheets { sheet.issuer == at and sheet.corrections.has(c) }
-}
-
-pub spec fn Cluster.owes_or_has_issued(self, at: Int, c: Int) -> Bool {
-  0 <= at < @offices.size and (@offices[at].owed.has(c) or @has_issued(at, c))
-}
-
-pub spec fn Cluster.keeps_debts(self, earlier: Cluster) -> Bool {
-  every at in 0..earlier.offices.size {
-    every c: Int {
-      if earlier.owes_or_has_issued(at, c) { @owes_or_has_issued(at, c) }
+spec fn is_backed(catalog: Catalog, offices: [Office], set: Corrections) -> Bool {
+  every c: Int {
+    if set.has(c) {
+      is_firm(offices, c) or any notice: Int { set.has(notice) and names(catalog, notice, c) }
     }
   }
 }
 
-// Whether the office `at` is up, and `c` only waits there, and no notice that waits there names it.
+spec fn is_issued(sheets: [Sheet], at: Int, c: Int) -> Bool {
+  any sheet in sheets { sheet.issuer == at and sheet.corrections.has(c) }
+}
+
+pub spec fn Cluster.has_issued(self, at: Int, c: Int) -> Bool { is_issued(@sheets, at, c) }
+
+// Whether the office `at` is up, has its own uncancelled submission of `c`, and doesn't yet hold
+// it.
 pub spec fn Cluster.is_cancellable(self, at: Int, c: Int) -> Bool {
   0 <= at < @offices.size
     and @offices[at].is_up
-    and @offices[at].owed.has(c)
+    and @offices[at].submitted.has(c)
     and not @offices[at].held.has(c)
-    and every notice: Int {
-      if names(@catalog, notice, c) and @offices[at].owed.has(notice) {
-        @offices[at].held.has(notice)
-      }
-    }
 }
 
-// Whether the office `at` has stopped owing `c` since `earlier`, and all else that's owed, sent or
-// issued is the same.
+// Whether the office `at` has dropped its submissions of `c` since `earlier`, and all else that's
+// submitted, owed, held, sent or issued is the same.
 pub spec fn Cluster.only_takes_back(self, earlier: Cluster, at: Int, c: Int) -> Bool {
   identical(@sheets, earlier.sheets)
     and identical(@in_flight, earlier.in_flight)
@@ -154,7 +130,9 @@ pub spec fn Cluster.only_takes_back(self, earlier: Cluster, at: Int, c: Int) -> 
       identical(member.held, was.held)
         and identical(member.attempt, was.attempt)
         and every other: Int {
-          member.owed.has(other) == (was.owed.has(other) and not (id == at and other == c))
+          stays = not (id == at and other == c)
+          member.submitted.has(other) == (was.submitted.has(other) and stays)
+            and member.owed.has(other) == (was.owed.has(other) and stays)
         }
     }
 }
@@ -219,49 +197,54 @@ spec fn is_proposed(offices: [Office], sheet: Sheet) -> Bool {
 pub fn Cluster.new(office_count: OfficeCount, take catalog: Catalog) -> Cluster {
   claim result.catalog == catalog
   claim result.offices.size == office_count and result.sheets.is_empty()
-  claim every c: Int { not result.submitted.has(c) and not result.cancelled.has(c) }
-  claim every member in result.offices { member.is_up and member.attempt is none }
+  claim every c: Int { not result.cancelled.has(c) }
+  claim every member in result.offices {
+    member.is_up and member.attempt is none and every c: Int { not member.submitted.has(c) }
+  }
 
   offices = List.filled_by(office_count, id => Office(id, office_count))
   Cluster {
-    notices: notices_by_target(catalog),
     catalog,
     latest_beginnings: proof_only(offices.map(member => beginning_of(member, 0))),
     offices,
   }
 }
 
+// Returns what any office owes, and all that that leads to.
 pub fn Cluster.owed_anywhere(self) -> Corrections {
-  claim every c: Int { result.has(c) == is_owed(@offices, c) }
+  claim every c: Int {
+    result.has(c) == any member in @offices { brings_in(@catalog, member.owed, c) }
+  }
 
   var owed = BitSet.new()
-  for member in @offices { owed.add_all(member.owed) }
+  for member in @offices { bring_in(@catalog, member.owed, edit owed) }
   owed
 }
 
-// What a waiting notice names can't be cancelled, since no sheet may have the one without the
-// other.
 pub fn Cluster.can_cancel(self, at: OfficeId, c: Correction) -> Bool {
   claim result == @is_cancellable(at, c)
 
-  member = @offices[at]
-  member.is_up and member.is_waiting(c) and not @notices[c].any(notice => member.is_waiting(notice))
+  @offices[at].can_cancel(c)
 }
 
 // The event has to name an office and a correction that exist, or a message that's in flight.
 pub fn Cluster.apply(edit self, event: Event) {
   claim @catalog == old @catalog
 
-  // `submitted` gains just what's submitted to an office that's up, and what that leads to.
-  claim every c: Int {
-    is_taken =
-      event is :submit(at, given) and leads_to(@catalog, given, c) and (old @offices)[at].is_up
-    @submitted.has(c) == ((old @submitted).has(c) or is_taken)
+  // An office keeps just what's submitted to it while it's up, and isn't then cancelled there.
+  claim @offices.size == (old @offices).size and every id, member in @offices {
+    was = (old @offices)[id]
+    every c: Int {
+      member.submitted.has(c) == match event {
+        :submit(at, given) if at == id and given == c and was.is_up => true
+        :cancel(at, named) if at == id and named == c and (old self).is_cancellable(at, c) => false
+        else => was.submitted.has(c)
+      }
+    }
   }
 
-  // The office that takes a correction owes it until it has issued or cancelled it.
+  // The office that takes a correction owes it.
   claim if event is :submit(at, c) and (old @offices)[at].is_up { @offices[at].owed.has(c) }
-  claim event is :cancel(_, _) or @keeps_debts(old self)
 
   // A cancel takes back only its own correction at its own office, or else changes nothing.
   claim if event is :cancel(at, c) {
@@ -276,13 +259,6 @@ pub fn Cluster.apply(edit self, event: Event) {
   claim every c: Int {
     is_cancelled = event is :cancel(at, named) and named == c and (old self).is_cancellable(at, c)
     @cancelled.has(c) == ((old @cancelled).has(c) or is_cancelled)
-  }
-
-  // From the moment that it takes a correction, it holds or owes all that that leads to.
-  claim if event is :submit(at, given) and (old @offices)[at].is_up {
-    every c: Int {
-      if leads_to(@catalog, given, c) { @offices[at].holds_or_owes(c) }
-    }
   }
 
   // An event changes only its own office.
@@ -308,9 +284,7 @@ pub fn Cluster.apply(edit self, event: Event) {
   claim @records_beginnings(old self)
 
   match event {
-    :submit(at, correction) => if @offices[at].is_up {
-      @step(at, :submit(to_take(@catalog, @offices[at], correction)))
-    }
+    :submit(at, correction) => @step(at, :submit(correction))
     :cancel(at, correction) => if @can_cancel(at, correction) { @step(at, :cancel(correction)) }
     :deliver(id) => {
       envelope = @in_flight.get(id) else panic("the message isn't in flight")
@@ -321,56 +295,24 @@ pub fn Cluster.apply(edit self, event: Event) {
     :crash(at) => @step(at, :crash)
     :restart(at) => @step(at, :restart)
   }
-
-  prove every c: Int {
-    if event is :submit(at, given) and (old @offices)[at].is_up and leads_to(@catalog, given, c) {
-      @offices[at].holds_or_owes(c)
-    }
-  } by {
-    if event is :submit(at, given) { keeps_all_led_to(@catalog, @offices[at], given, c) }
-  }
-}
-
-// Returns a correction, what it names, and so on. An office that has a correction also has all that
-// it leads to, so this stops at the first that it has, and a long line of replacements is cheap.
-// That one is included, so that it's still owed if the notice that names it is cancelled.
-fn to_take(catalog: Catalog, taker: Office, correction: Correction) -> List<Correction> {
-  claim result.has(correction)
-  claim every c in result { leads_to(catalog, correction, c) }
-  claim has_targets(catalog, taker, result)
-
-  var taken: List<Correction> = [correction], last = correction
-  while catalog[last].target() is some(target) and not taker.holds_or_owes(last) {
-    invariant every notice in taken {
-      every c: Int {
-        if notice != last and names(catalog, notice, c) { taken.any(one => one == c) }
-      }
-    }
-
-    proof leads_further(catalog, correction, last, target)
-    taken.push(target)
-    last = target
-  }
-
-  taken
 }
 
 fn Cluster.step(edit self, at: OfficeId, input: Input) {
   require at < @offices.size
   proved require match input {
-    :submit(given) => @offices[at].is_up and has_targets(@catalog, @offices[at], given)
     :cancel(c) => @is_cancellable(at, c)
     :receive(from, message) => is_true(@offices, Envelope { from, to: at, message })
-      and is_known(@submitted, Envelope { from, to: at, message })
       and is_vouched(@offices, @sheets, @latest_beginnings, Envelope { from, to: at, message })
       and brings_targets(@catalog, @offices, Envelope { from, to: at, message })
-    :timeout | :crash | :restart => true
+    :submit(_) | :timeout | :crash | :restart => true
   }
 
   claim @catalog == old @catalog
   claim every c: Int {
-    is_taken = input is :submit(given) and given.any(one => one == c)
-    @submitted.has(c) == ((old @submitted).has(c) or is_taken)
+    was = (old @offices)[at]
+    is_taken = was.is_up and input is :submit(given) and given == c
+    is_cancelled = input is :cancel(named) and named == c
+    @offices[at].submitted.has(c) == ((was.submitted.has(c) or is_taken) and not is_cancelled)
   }
 
   claim @offices.size == (old @offices).size
@@ -378,11 +320,9 @@ fn Cluster.step(edit self, at: OfficeId, input: Input) {
   claim @offices[at].is_up
     == (input is :restart or ((old @offices)[at].is_up and input is not :crash))
   claim @offices[at].follows((old @offices)[at])
-  claim if input is :submit(given) {
-    every c in given { @offices[at].owed.has(c) }
-  }
+  claim if input is :submit(c) and (old @offices)[at].is_up { @offices[at].owed.has(c) }
 
-  claim if input is :cancel(c) { @only_takes_back(old self, at, c) } else { @keeps_debts(old self) }
+  claim if input is :cancel(c) { @only_takes_back(old self, at, c) }
   claim every c: Int {
     @cancelled.has(c) == ((old @cancelled).has(c) or (input is :cancel(named) and named == c))
   }
@@ -392,30 +332,13 @@ fn Cluster.step(edit self, at: OfficeId, input: Input) {
   claim @records_beginnings(old self)
 
   spec before = @offices
-  if input is :submit(corrections) {
-    for done, correction in corrections {
-      invariant every c: Int {
-        @submitted.has(c) == ((old @submitted).has(c) or corrections[..done].any(one => one == c))
-      }
-
-      @submitted.add(correction)
-    }
-  }
-
   if input is :cancel(correction) { @cancelled.add(correction) }
-  output = @offices[at].handle(input)
+  output = @offices[at].handle(input, @catalog)
 
   // No office has forgotten anything, so what was true of votes and messages still is.
   prove every id, member in @offices { member.follows(before[id]) }
   prove every sheet in @sheets { has_majority(@offices, sheet) }
   prove every _, envelope in @in_flight { is_true(@offices, envelope) }
-  prove contains(@submitted, @offices[at].held)
-  prove every envelope in output.sends { is_known(@submitted, envelope) } by {
-    sends_what_it_holds(@submitted, @offices[at], envelope, input)
-  }
-
-  prove is_complete(@catalog, @submitted)
-  prove is_complete(@catalog, @offices[at].held)
   prove keeps_targets(@catalog, @offices[at])
   prove every _, envelope in @in_flight { brings_targets(@catalog, @offices, envelope) }
   prove every envelope in output.sends { brings_targets(@catalog, @offices, envelope) } by {
@@ -474,7 +397,7 @@ fn Cluster.step(edit self, at: OfficeId, input: Input) {
 }
 
 fn Cluster.post(edit self, envelope: Envelope) {
-  proved require is_true(@offices, envelope) and is_known(@submitted, envelope)
+  proved require is_true(@offices, envelope)
   proved require is_vouched(@offices, @sheets, @latest_beginnings, envelope)
   proved require brings_targets(@catalog, @offices, envelope)
 

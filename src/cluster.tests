@@ -15,8 +15,8 @@ fn content_of(c: Size) -> Content {
 // messages that it has seen, and keeps its own sets.
 type Observer {
   cluster: Cluster,
-  // What each office was given while it was up, and what that led to, less what it has cancelled.
-  taken: List<Set<Int>>,
+  // What each office was given while it was up, less what it has cancelled.
+  submitted: List<Set<Int>>,
   seen: List<Set<Int>>,  // What it has proposed, and what was in the messages that reached it.
   // What each office's current sheet has to include: all that it held when it began, and every
   // sheet that had been issued by then.
@@ -28,7 +28,7 @@ type Observer {
 fn Observer.new(office_count: OfficeCount) -> Observer {
   Observer {
     cluster: Cluster(office_count, List.filled_by(70, content_of)),
-    taken: List.filled(office_count, Set<Int>()),
+    submitted: List.filled(office_count, Set<Int>()),
     seen: List.filled(office_count, Set<Int>()),
     due: List.filled(office_count, none),
   }
@@ -36,26 +36,34 @@ fn Observer.new(office_count: OfficeCount) -> Observer {
 
 fn members(corrections: Corrections) -> Set<Int> { Set.of(corrections.list().map(c => Int(c))) }
 
+// Returns an office's uncancelled submissions, and all that they lead to.
+fn Observer.taken(self, at: OfficeId) -> Set<Int> {
+  var taken = Set<Int>()
+  for given in @submitted[at] {
+    var next: Correction? = Correction(given)
+    while next is some(c) {
+      taken.add(c)
+      next = content_of(c).target()
+    }
+  }
+
+  taken
+}
+
 fn Observer.waiting(self, at: OfficeId) -> List<Correction> {
-  @taken[at].difference(@seen[at]).keys().map(c => Correction(c))
+  @taken(at).difference(@seen[at]).keys().map(c => Correction(c))
 }
 
 fn Observer.apply(edit self, event: Event) {
   var proposed: List<Size>? = none
   match event {
-    :submit(at, correction) => if @cluster.offices[at].is_up {
-      var next: Correction? = correction
-      while next is some(c) {
-        @taken[at].add(c)
-        next = content_of(c).target()
-      }
-    }
+    :submit(at, correction) => if @cluster.offices[at].is_up { @submitted[at].add(correction) }
     :cancel(at, correction) => {
       can_cancel = @cluster.offices[at].is_up
-        and @waiting(at).has(correction)
-        and not @waiting(at).any(c => content_of(c).target() == correction)
+        and @submitted[at].has(correction)
+        and not @seen[at].has(correction)
       expect @cluster.can_cancel(at, correction) == can_cancel
-      if can_cancel { _ = @taken[at].swap_remove(correction) }
+      if can_cancel { _ = @submitted[at].swap_remove(correction) }
     }
     :deliver(id) => {
       envelope = @cluster.in_flight.get(id) else panic("not in flight")
@@ -81,7 +89,8 @@ fn Observer.apply(edit self, event: Event) {
     }
 
     if envelope.message is :propose(_, _) and @due[envelope.from] is none {
-      @seen[envelope.from].add_all(@taken[envelope.from])
+      @seen[envelope.from].add_all(@taken(envelope.from))
+      expect members(@cluster.offices[envelope.from].held) == @seen[envelope.from]
       var due = copy @seen[envelope.from]
       for sheet in @sheets { due.add_all(sheet) }
       @due[envelope.from] = due
@@ -93,12 +102,13 @@ fn Observer.judge(edit self, sheet: Sheet) {
   corrections = members(sheet.corrections)
   expect @sheets.all(other => other.has_all(corrections) or corrections.has_all(other))
   expect @due[sheet.issuer] is some(due) and corrections.has_all(due)
-  expect corrections.all(c => @taken.any(taken => taken.has(c)))
+  struck_out = Set.of(sheet.corrections.list().filter_map(c => content_of(c).target()))
+  expect corrections.all(c => struck_out.has(Size(c)) or @submitted.any(given => given.has(c)))
   expect corrections.all(
     c => content_of(Size(c)).target() is not some(named) or corrections.has(named)
   )
   expect @acceptors.get(sheet.corrections.list()) is some(acceptors)
-    and 2 * acceptors.size > @taken.size
+    and 2 * acceptors.size > @submitted.size
   @due[sheet.issuer] = none
   @sheets.push(corrections)
 }
@@ -106,8 +116,8 @@ fn Observer.judge(edit self, sheet: Sheet) {
 // Leaves only a bare majority up, on a network that works, and expects all that they took to be
 // issued.
 fn Observer.settle(edit self) {
-  majority = @taken.size / 2 + 1
-  for at in 0..@taken.size {
+  majority = @submitted.size / 2 + 1
+  for at in 0..@submitted.size {
     @apply(if at < majority { :restart(at) } else { :crash(at) })
     @apply(:timeout(at))
   }
@@ -117,7 +127,8 @@ fn Observer.settle(edit self) {
     @apply(:discard(id))
   }
 
-  for taken in @taken[..majority] {
+  for at in 0..majority {
+    taken = @taken(at)
     expect taken.is_empty() or @sheets.any(sheet => sheet.has_all(taken))
   }
 }
@@ -126,7 +137,7 @@ fn Observer.settle(edit self) {
 fn Observer.stir(edit self, event_count: Size, seed: u32) {
   var rng = random.new(seed)
   for _ in 0..event_count {
-    at = rng.below(@taken.size)
+    at = rng.below(@submitted.size)
     roll = rng.below(100)
     if roll < 84 and rng.choice(@cluster.in_flight.keys()) is some(id) {
       if roll < 78 { @apply(:deliver(id)) }
@@ -147,7 +158,7 @@ fn Observer.stir_with_cancels(edit self, seed: u32) {
   var rng = random.new(seed)
   for _ in 0..50 {
     @stir(8, u32(rng.below(1 << 32)))
-    at = rng.below(@taken.size)
+    at = rng.below(@submitted.size)
     if rng.below(2) == 0 { @apply(:submit(at, rng.below(70))) }
     @apply(:cancel(at, rng.choice(@waiting(at) + [rng.below(70)]) else panic("no choice")))
   }
@@ -227,24 +238,25 @@ test "a cancel takes back one correction at one office, and sends nothing" {
   expect cluster.cancelled.list() == [2] and cluster.next_message == sent
 }
 
-test "what a waiting notice names can be cancelled only after each such notice" {
+test "a correction waits just while it, or a notice that leads to it, has a submission" {
   // 60 replaces 55, and so on down to 35, and 65 withdraws 55.
   var cluster = at_work()
-  for c in [60, 65] { cluster.apply(:submit(0, c)) }
-  for c in [55, 60, 55, 50] { cluster.apply(:cancel(0, c)) }
-  expect cluster.offices[0].owed.list() == [0, 35, 40, 45, 50, 55, 65]
+  for c in [40, 55, 60, 65] { cluster.apply(:submit(0, c)) }
+  for c in [55, 60, 50] { cluster.apply(:cancel(0, c)) }
+  expect cluster.owed_anywhere().list() == [0, 35, 40, 45, 50, 55, 65]
 
-  for c in [65, 55, 50] { cluster.apply(:cancel(0, c)) }
-  expect cluster.offices[0].owed.list() == [0, 35, 40, 45]
+  cluster.apply(:cancel(0, 65))
+  expect cluster.owed_anywhere().list() == [0, 35, 40]
+  expect cluster.cancelled.list() == [55, 60, 65]
 }
 
-test "a notice at another office doesn't stop a cancel" {
+test "an office can cancel its own submission, and not what only a notice brought in" {
   var cluster = at_work()
-  for (at, c) in [(0, 35), (1, 1), (1, 40)] { cluster.apply(:submit(at, c)) }
+  for (at, c) in [(0, 35), (0, 40), (1, 1), (1, 40)] { cluster.apply(:submit(at, c)) }
   expect cluster.can_cancel(0, 35) and not cluster.can_cancel(1, 35)
 }
 
-test "cancelling a notice leaves what it names owed, even if the office had seen that already" {
+test "an office keeps what it had seen of a cancelled notice's targets, and begins no sheet for it" {
   var observer = Observer(3)
   observer.apply(:submit(0, 10))
   for (from, to) in [(0, 0), (0, 0), (0, 1)] { observer.pass(from, to) }  // 1's answer is slow.
@@ -255,5 +267,6 @@ test "cancelling a notice leaves what it names owed, even if the office had seen
   for event in [Event.crash(2), :submit(0, 45), :cancel(0, 45)] { observer.apply(event) }
 
   observer.settle()
-  expect observer.cluster.sheets.map(sheet => sheet.corrections.list()) == [[10], [10, 35, 40]]
+  expect observer.cluster.sheets.map(sheet => sheet.corrections.list()) == [[10]]
+  expect observer.cluster.offices[0].held.list() == [10, 35, 40]
 }

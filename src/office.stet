@@ -4,6 +4,7 @@
 // Sheets nest because an office accepts only a set that has all that it holds, and then holds that
 // set for good. So the sets that one office accepts nest, and any two majorities share an office.
 import bitset { BitSet }
+import ./catalog { Catalog, bring_in, brings_in, is_complete, names }
 
 // Offices and corrections are both numbered from 0.
 pub type OfficeId = Size
@@ -21,7 +22,7 @@ pub data Envelope { from: OfficeId, to: OfficeId, message: Message }
 pub fn Envelope.is_local(self) -> Bool { @from == @to }
 
 pub type Input =
-  | submit(List<Correction>)  // These are taken at one moment, so no sheet begins between them.
+  | submit(Correction)
   | cancel(Correction)
   | receive(from: OfficeId, Message)
   | timeout  // The answers are overdue.
@@ -50,7 +51,10 @@ pub type Office {
   pub readonly is_up: Bool = true,
   // All that this office has proposed, or has seen in a proposal or an answer.
   pub readonly held: Corrections = BitSet.new(),
-  // What was submitted here, and hasn't been cancelled or put on a sheet of this office's.
+  // Each correction that has an uncancelled submission here. What a notice names is in neither this
+  // nor `owed` on that notice's account, so nothing of it is left if the notice is cancelled.
+  pub readonly submitted: Corrections = BitSet.new(),
+  // Those that haven't been on a sheet of this office's since they were last submitted.
   pub readonly owed: Corrections = BitSet.new(),
   pub readonly round: Round = 0,
   pub readonly attempt: Attempt? = none,
@@ -58,6 +62,7 @@ pub type Office {
   pub readonly accepted: ProofOnly<List<Corrections>> = proof_only([]),
 }
   claim @id < @office_count
+  claim contains(@submitted, @owed)
   claim if @attempt is some(attempt) {
     attempt.answers.size == @office_count and contains(@held, attempt.proposal)
   }
@@ -80,14 +85,19 @@ pub fn Office.new(id: OfficeId, office_count: Size) -> Office {
   Office { id, office_count }
 }
 
-pub fn Office.holds_or_owes(self, c: Int) -> Bool { @held.has(c) or @owed.has(c) }
-
-// Whether `c` only waits for the next sheet: this office hasn't proposed it or seen it in a
-// message.
-pub fn Office.is_waiting(self, c: Int) -> Bool { @owed.has(c) and not @held.has(c) }
+pub fn Office.can_cancel(self, c: Int) -> Bool { @is_up and @submitted.has(c) and not @held.has(c) }
 
 pub spec fn Message.carries(self, c: Int) -> Bool {
   self is :propose(_, set) | :refuse(_, set) and set.has(c)
+}
+
+// Whether what each notice in this message names is there too, or is in `held`.
+pub spec fn Message.has_targets(self, catalog: Catalog, held: Corrections) -> Bool {
+  every notice: Int {
+    every c: Int {
+      if @carries(notice) and names(catalog, notice, c) { @carries(c) or held.has(c) }
+    }
+  }
 }
 
 // Whether this is the right answer to a proposal, from an office that holds `held`.
@@ -163,7 +173,10 @@ pub spec fn Office.may_send(self, envelope: Envelope, input: Input) -> Bool {
   }
 }
 
-pub fn Office.handle(edit self, input: Input) -> Output {
+pub fn Office.handle(edit self, input: Input, catalog: Catalog) -> Output {
+  proved require is_complete(catalog, @held)
+  proved require if input is :receive(_, message) { message.has_targets(catalog, @held) }
+  claim is_complete(catalog, @held)
   claim @follows(old self)
   claim @is_up == (input is :restart or (old @is_up and input is not :crash))
   claim every envelope in result.sends { @may_send(envelope, input) }
@@ -177,11 +190,12 @@ pub fn Office.handle(edit self, input: Input) -> Output {
         and result.sends.any(envelope => envelope.message is :accept(_)))
   }
 
-  // An office holds just what it has seen in messages, and what it owed when it began a sheet. So
-  // it invents no correction, and doesn't hold one that only waits for the next sheet.
+  // An office holds just what it has seen in messages, and what it owed when it began a sheet, with
+  // all that that leads to. So it invents no correction, and doesn't hold one that only waits for
+  // the next sheet.
   claim every c: Int {
     is_seen = old @is_up and input is :receive(_, message) and message.carries(c)
-    is_begun = @has_just_begun(old self, result.sheet is not none) and @owed.has(c)
+    is_begun = @has_just_begun(old self, result.sheet is not none) and brings_in(catalog, @owed, c)
     @held.has(c) == ((old @held).has(c) or is_seen or is_begun)
   }
 
@@ -190,28 +204,27 @@ pub fn Office.handle(edit self, input: Input) -> Output {
     result.sends is [reply] and reply.message.is_answer(round, proposal, old @held)
   }
 
-  // It owes each correction that it takes until it issues a sheet that has it, or cancels it before
-  // it holds it, and no longer.
+  // It keeps each submission that it takes, unless it cancels that before it holds the correction.
+  // It owes the correction until then or until it issues a sheet that has it, and no longer.
   claim every c: Int {
-    is_taken = old @is_up and input is :submit(given) and given.any(one => one == c)
+    is_taken = old @is_up and input is :submit(given) and given == c
     is_issued = result.sheet is some(sheet) and sheet.corrections.has(c)
     is_cancelled = old @is_up and input is :cancel(named) and named == c and not (old @held).has(c)
-    @owed.has(c) == (((old @owed).has(c) or is_taken) and not is_issued and not is_cancelled)
+    @submitted.has(c) == (((old @submitted).has(c) or is_taken) and not is_cancelled)
+      and @owed.has(c) == (((old @owed).has(c) or is_taken) and not is_issued and not is_cancelled)
   }
 
-  // A cancel sends and issues nothing, and changes only what's owed.
+  // A cancel sends and issues nothing, and changes only what's submitted and owed.
   claim if input is :cancel(_) {
     result.sends.is_empty()
       and result.sheet is none
-      and identical(self, Office { ..old self, owed: @owed })
+      and identical(self, Office { ..old self, submitted: @submitted, owed: @owed })
   }
 
   // Nothing is left waiting once a sheet is out.
   claim if result.sheet is not none { contains(@held, @owed) }
 
-  claim if input is :submit(given) and old @is_up {
-    every c in given { @owed.has(c) }
-  }
+  claim if input is :submit(c) and old @is_up { @owed.has(c) }
 
   claim if (old self).works_when_due() { @works_when_due() }
 
@@ -276,22 +289,27 @@ pub fn Office.handle(edit self, input: Input) -> Output {
   if not @is_up and input is not :restart { return Output {} }
 
   match input {
-    :submit(corrections) => {
-      for correction in corrections { @owed.add(correction) }
-      Output { sends: @begin_if_due() }
+    :submit(correction) => {
+      @submitted.add(correction)
+      @owed.add(correction)
+      Output { sends: @begin_if_due(catalog) }
     }
     :cancel(correction) => {
-      if @is_waiting(correction) { @owed.remove(correction) }
+      if @can_cancel(correction) {
+        @owed.remove(correction)
+        @submitted.remove(correction)
+      }
+
       Output {}
     }
     :receive(from, :propose(round, proposal)) => {
       message = @answer(round, proposal)
       Output { sends: [Envelope { from: @id, to: from, message }] }
     }
-    :receive(from, :accept(round)) => @count_answer(from, round, :accepted)
+    :receive(from, :accept(round)) => @count_answer(from, round, :accepted, catalog)
     :receive(from, :refuse(round, lacking)) => {
       @held.add_all(lacking)
-      @count_answer(from, round, :refused)
+      @count_answer(from, round, :refused, catalog)
     }
     :timeout => Output { sends: @ask_for_answers() }
     :crash => {
@@ -301,7 +319,7 @@ pub fn Office.handle(edit self, input: Input) -> Output {
     }
     :restart => {
       @is_up = true
-      Output { sends: @begin_if_due() }
+      Output { sends: @begin_if_due(catalog) }
     }
   }
 }
@@ -325,9 +343,9 @@ fn Office.answer(edit self, round: Round, proposal: Corrections) -> Message {
 
 // Begins a sheet if one is owed and none is under way. A submission waits in `owed` until then,
 // since a steady stream of them would otherwise spoil every try.
-fn Office.begin_if_due(edit self) -> List<Envelope> {
+fn Office.begin_if_due(edit self, catalog: Catalog) -> List<Envelope> {
   if @attempt is not none or @owed.is_empty() { return [] }
-  @held.add_all(@owed)
+  bring_in(catalog, @owed, edit @held)
   @propose(1)
 }
 
@@ -362,7 +380,13 @@ fn Office.ask_for_answers(self) -> List<Envelope> {
 
 // Counts each office's first answer in the current round. Once a majority have answered, it issues
 // the sheet or tries again, and doesn't wait for the rest, which may be down.
-fn Office.count_answer(edit self, from: OfficeId, round: Round, answer: Answer) -> Output {
+fn Office.count_answer(
+  edit self,
+  from: OfficeId,
+  round: Round,
+  answer: Answer,
+  catalog: Catalog,
+) -> Output {
   edit attempt = @attempt else return Output {}
   if round != @round or attempt.answers[from] is not :waiting { return Output {} }
   attempt.answers[from] = answer
@@ -377,7 +401,7 @@ fn Office.count_answer(edit self, from: OfficeId, round: Round, answer: Answer) 
 
     @attempt = none
     @owed.remove_all(sheet.corrections)
-    return Output { sends: @begin_if_due(), sheet }
+    return Output { sends: @begin_if_due(catalog), sheet }
   }
 
   if is_majority(attempt.answers, given => given is not :waiting) {

@@ -52,13 +52,6 @@ pub spec fn is_up_after(steps: [Step], at: Int) -> Bool {
   }
 }
 
-// Whether a step from `from` up to `to` asks the office `at` to cancel `c`.
-pub spec fn asks_to_cancel(steps: [Step], from: Int, to: Int, at: Int, c: Int) -> Bool {
-  any index, step in steps {
-    from <= index < to and step.office == at and step.action is :cancel(named) and named == c
-  }
-}
-
 // Whether the step at `index` submits `c`, or a notice that leads to it, to an office that's up.
 pub spec fn is_taken(catalog: Catalog, steps: [Step], index: Int, c: Int) -> Bool {
   steps.get(index) is some(step)

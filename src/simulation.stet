@@ -3,10 +3,10 @@
 part proofs/simulation
 
 import random
-import ./catalog { is_complete, is_given_or_named, leads_to }
+import ./catalog { is_complete }
 import ./cluster { Cluster, Event, MessageId }
-import ./office { Answer, Correction, Envelope, Office, OfficeId, Round, Sheet, contains }
-import ./scenario { Scenario, Step, Time, asks_to_cancel, is_kept, is_taken, is_up_after }
+import ./office { Answer, Correction, Envelope, Office, OfficeId, Round, Sheet }
+import ./scenario { Scenario, Step, Time, is_kept, is_taken, is_taken_back, is_up_after }
 import ./standing { is_in_force }
 
 // At 100, a run would never end.
@@ -52,29 +52,14 @@ type Simulation {
   issue_times: List<Int> = [],
 }
 
-// The cluster has taken just what the first `count` steps submit to offices that are up, and has
-// just those offices down that they leave down.
-spec fn has_played(cluster: Cluster, steps: [Step], count: Int) -> Bool {
-  0 <= count <= steps.size
-    and (every c: Int {
-      cluster.submitted.has(c)
-        == any index in 0..count { is_taken(cluster.catalog, steps, index, c) }
-    })
-    and every id, member in cluster.offices { member.is_up == is_up_after(steps[..count], id) }
-}
-
-// Whether `c` has been cancelled, and a step after `index`, among the first `count`, asked that of
-// the same office.
-spec fn is_cancelled_after(
-  cluster: Cluster,
-  steps: [Step],
-  index: Int,
-  count: Int,
-  c: Int,
-) -> Bool {
-  cluster.cancelled.has(c)
-    and steps.get(index) is some(step)
-    and asks_to_cancel(steps, index + 1, count, step.office, c)
+// Each office has just the submissions that it took in the first `count` steps and didn't cancel,
+// and is down just if those steps leave it down.
+spec fn has_played(cluster: Cluster, steps: [Step], cancels: [Int], count: Int) -> Bool {
+  0 <= count <= steps.size and every id, member in cluster.offices {
+    member.is_up == is_up_after(steps[..count], id) and every c: Int {
+      member.submitted.has(c) == is_kept(steps, cancels, count, id, c)
+    }
+  }
 }
 
 spec fn has_majority_up(cluster: Cluster) -> Bool {
@@ -90,7 +75,7 @@ pub fn run(
 ) -> Outcome {
   proved require scenario.submits_targets()
   claim result.cluster.catalog == scenario.corrections
-  claim has_played(result.cluster, scenario.steps_by_time(), scenario.steps.size)
+  claim has_played(result.cluster, scenario.steps_by_time(), result.cancels, scenario.steps.size)
   claim result.cluster.offices.size == scenario.offices.size
   claim result.issue_times.size == result.cluster.sheets.size
 
@@ -120,21 +105,15 @@ pub fn run(
     }
   }
 
-  // If a run ends with a majority up, each office that's up has issued all that it took and didn't
-  // then cancel.
+  // If a run ends with a majority up, each office that's up has issued all that each submission to
+  // it leads to, unless a cancel at that same office took that submission back.
   claim if has_majority_up(result.cluster) {
     every index, step in scenario.steps_by_time() {
       every c: Int {
         if is_taken(scenario.corrections, scenario.steps_by_time(), index, c)
             and is_up_after(scenario.steps_by_time(), step.office) {
           result.cluster.has_issued(step.office, c)
-            or is_cancelled_after(
-              result.cluster,
-              scenario.steps_by_time(),
-              index,
-              scenario.steps.size,
-              c,
-            )
+            or is_taken_back(scenario.steps_by_time(), result.cancels, index)
         }
       }
     }
@@ -150,14 +129,12 @@ pub fn run(
 
   spec var cancels: List<Int> = []
   for done, step in steps {
-    invariant has_played(simulation.cluster, steps, done)
-    invariant accounts_for(simulation.cluster, steps, done)
+    invariant has_played(simulation.cluster, steps, cancels, done)
 
     // A timer stops only when there's no next restart, so no later step can need it.
     invariant if simulation.next_restart is none { has_no_restart(steps[done..]) }
 
     simulation.run_tasks(step.time, observe)
-    spec earlier = simulation.cluster
     happening = simulation.play(step, steps[done + 1..])
     spec cancels = if happening is :played(_) and step.action is :cancel(_) {
       cancels + [done]
@@ -165,7 +142,6 @@ pub fn run(
       cancels
     }
 
-    proof one_more_step(simulation.cluster, earlier, steps, done)
     observe(step.time, happening)
     simulation.note_sheets(observe)
   }
@@ -175,25 +151,6 @@ pub fn run(
     if has_majority_up(simulation.cluster) and member.is_up { member.owed.is_empty() }
   } by {
     nothing_is_owed(simulation, id)
-  }
-
-  prove every c: Int {
-    if simulation.cluster.submitted.has(c) { scenario.submits(c) }
-  } by {
-    takes_what_is_submitted(scenario, simulation.cluster, steps, c)
-  }
-
-  prove every index, step in steps {
-    every c: Int {
-      if has_majority_up(simulation.cluster)
-          and is_taken(scenario.corrections, steps, index, c)
-          and is_up_after(steps, step.office) {
-        simulation.cluster.has_issued(step.office, c)
-          or is_cancelled_after(simulation.cluster, steps, index, steps.size, c)
-      }
-    }
-  } by {
-    issues_what_it_took(simulation.cluster, steps, index, c)
   }
 
   Outcome {

@@ -66,7 +66,8 @@ test "an office that's down turns a submission away" {
   var last: Happening? = none
   scenario = scenario_of(3, [(0, 1, :crash), (1, 1, :submit(4))])
   outcome = run(scenario, perfect, 1, (_, happening) => { last = happening })
-  expect last == :turned_away(1, 4) and outcome.cluster.submitted.is_empty()
+  expect last == :turned_away(1, 4)
+    and outcome.cluster.offices.all(member => member.submitted.is_empty())
 }
 
 test "an office takes all that a notice leads to, at once and unannounced" {
@@ -88,7 +89,8 @@ test "an office takes all that a notice leads to, at once and unannounced" {
   })
 
   expect outcome.cluster.sheets.map(sheet => sheet.corrections.list()) == [[0, 1, 3]]
-  expect outcome.cluster.submitted.list() == [0, 1, 3] and played == 3
+  expect outcome.cluster.offices.map(member => member.submitted.list()) == [[3], [], [0]]
+  expect played == 3
 }
 
 test "the network loses and repeats about as many messages as it's told to" {
@@ -260,7 +262,7 @@ test "a run is the same without the steps that can't cancel" (
   expect outcome.cluster.owed_anywhere() == other.cluster.owed_anywhere()
 }
 
-// This goes by what the timeline shows. An office keeps what it takes until it cancels that.
+// This goes by what the timeline shows. An office has all that its uncancelled submissions lead to.
 test "a correction is on a sheet or owed just if an office took it and didn't cancel it" (
   office_count: Few,
   seed: u32,
@@ -268,28 +270,31 @@ test "a correction is on a sheet or owed just if an office took it and didn't ca
 ) {
   scenario =
     each(scenario_with_cancels(office_count, seed), scenario_with_slips(office_count, seed))
-  var kept = Set<(OfficeId, Correction)>(), issued = Set<(OfficeId, Correction)>()
+  var submitted = Set<(OfficeId, Correction)>(), issued = Set<(OfficeId, Correction)>()
   outcome = run(scenario, Network { loss, repeats: 20, max_delay: 15 }, seed, (_, happening) => {
     match happening {
-      :played(Step { office: at, action: :submit(given), .. }) => {
-        var next: Correction? = given
-        while next is some(c) {
-          kept.add((at, c))
-          next = scenario.corrections[c].target()
-        }
-      }
-      :played(Step { office: at, action: :cancel(c), .. }) => expect kept.swap_remove((at, c))
+      :played(Step { office: at, action: :submit(c), .. }) => submitted.add((at, c))
+      :played(Step { office: at, action: :cancel(c), .. }) => expect submitted.swap_remove((at, c))
       :issued(sheet) => for c in sheet.corrections.list() { issued.add((sheet.issuer, c)) }
       else => {}
     }
   })
+
+  var kept = Set<(OfficeId, Correction)>()
+  for (at, given) in submitted {
+    var next: Correction? = given
+    while next is some(c) {
+      kept.add((at, c))
+      next = scenario.corrections[c].target()
+    }
+  }
 
   owed = outcome.cluster.owed_anywhere()
   offices = outcome.cluster.offices
   for c in 0..scenario.corrections.size {
     is_kept = kept.any(one => one.1 == c)
     expect is_kept == (owed.has(c) or issued.any(one => one.1 == c))
-    expect is_kept == offices.any(member => member.holds_or_owes(c))
+    expect is_kept == (owed.has(c) or offices.any(member => member.held.has(c)))
   }
 
   if 2 * offices.count(member => member.is_up) > office_count {

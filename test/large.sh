@@ -71,3 +71,18 @@ cancels() {
 cancels 'submits %d'
 cancels 'replaces #%d with'
 cancels 'replaces #2 with %d'
+
+# The last of 100,000 replacements brings in all but the first, which is under way, and is submitted
+# and cancelled 50,000 times. The others were turned away, and none of them is left waiting.
+awk 'BEGIN {
+  print "offices down 0 1"
+  print 0, "down crashes"
+  print 0, 0, "submits 1"
+  for (n = 2; n < 100000; n++) print 0, "down replaces #" (n - 1), "with", n
+  for (n = 0; n < 50000; n++) {
+    print 0, 0, "replaces #99999 with last"
+    print 0, 0, "cancels #100000"
+  }
+}' > script
+expect_totals '1 sheet in 1 edition, with 1 of 100,000' play script
+[ "$(grep -c '(turned away' out)" = 99998 ] || { echo "wrong number turned away"; exit 1; }

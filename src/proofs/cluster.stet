@@ -49,35 +49,12 @@ spec fn is_vouched(
   }
 }
 
-spec fn is_known(submitted: Corrections, envelope: Envelope) -> Bool {
-  every c: Int {
-    if envelope.message.carries(c) { submitted.has(c) }
-  }
-}
-
-// An office holds what each notice that it holds names, and proposes the two together. It owes what
-// a waiting notice names, even if it holds that too.
+// An office holds what each notice that it holds names, and proposes the two together.
 spec fn keeps_targets(catalog: Catalog, member: Office) -> Bool {
   opaque
 
   is_complete(catalog, member.held)
-    and (if member.attempt is some(attempt) { is_complete(catalog, attempt.proposal) })
-    and every notice: Int {
-      every c: Int {
-        if member.owed.has(notice) and names(catalog, notice, c) {
-          member.held.has(notice) or member.owed.has(c)
-        }
-      }
-    }
-}
-
-// What each notice in `given` names is there too, unless the office already has that notice.
-spec fn has_targets(catalog: Catalog, taker: Office, given: [Correction]) -> Bool {
-  every notice in given {
-    every c: Int {
-      if names(catalog, notice, c) { given.any(one => one == c) or taker.holds_or_owes(notice) }
-    }
-  }
+    and if member.attempt is some(attempt) { is_complete(catalog, attempt.proposal) }
 }
 
 // A refusal can have a notice without what it names, but only if that was in the proposal, and so
@@ -116,21 +93,6 @@ proof fn sends_targets(
   claim brings_targets(catalog, offices, sent)
 }
 
-proof fn keeps_all_led_to(catalog: Catalog, member: Office, given: Int, c: Int) {
-  require keeps_targets(catalog, member), member.holds_or_owes(given), leads_to(catalog, given, c)
-  decreases max(given, 0)
-  claim member.holds_or_owes(c)
-
-  if given != c and catalog[given].target() is some(target) {
-    keeps_all_led_to(catalog, member, target, c)
-  }
-}
-
-pub proof fn Cluster.owes_target(self, at: Int, notice: Int, c: Int) {
-  require @is_cancellable(at, notice), names(@catalog, notice, c)
-  claim @offices[at].owed.has(c)
-}
-
 // Two majorities share an office, and the sets that one office accepts nest.
 proof fn majorities_nest(offices: [Office], a: Sheet, b: Sheet) {
   require has_majority(offices, a), has_majority(offices, b)
@@ -138,17 +100,6 @@ proof fn majorities_nest(offices: [Office], a: Sheet, b: Sheet) {
 
   voter = shared_voter(a.answers, b.answers)
   prove offices[voter].accepted.has(a.corrections) and offices[voter].accepted.has(b.corrections)
-}
-
-proof fn sends_what_it_holds(submitted: Corrections, sender: Office, sent: Envelope, input: Input) {
-  require sender.may_send(sent, input), contains(submitted, sender.held)
-  claim is_known(submitted, sent)
-
-  match sent.message {
-    :propose(_, proposal) => prove contains(sender.held, proposal)
-    :refuse(_, lacking) => prove contains(sender.held, lacking)
-    :accept(_) => {}
-  }
 }
 
 // An office holds each sheet that it accepted, and accepts only a set that has all that it holds.
