@@ -57,8 +57,85 @@ pub fn bring_in(catalog: Catalog, given: Corrections, edit set: Corrections) {
     set.has(c) == ((old set).has(c) or brings_in(catalog, given, c))
   }
 
-  for first in given.list() {
-    var next: Correction? = first
-    while next is some(c) and set.add(c) { next = catalog[c].target() }
+  claim every c: Int {
+    if given.has(c) { set.has(c) }
+  }
+
+  claim every c: Int {
+    if set.has(c) {
+      (old set).has(c)
+        or given.has(c)
+        or any notice: Int { set.has(notice) and names(catalog, notice, c) }
+    }
+  }
+
+  firsts = given.list()
+  for done, first in firsts {
+    invariant is_complete(catalog, set)
+    invariant every c: Int {
+      set.has(c) == ((old set).has(c) or any one in firsts[..done] { leads_to(catalog, one, c) })
+    }
+
+    add_line(catalog, first, edit set)
+  }
+
+  prove every first in firsts {
+    every c: Int {
+      if leads_to(catalog, first, c) {
+        first == c or any notice: Int { set.has(notice) and names(catalog, notice, c) }
+      }
+    }
+  } by {
+    has_all_led_to(catalog, set, first, c)
+  }
+}
+
+fn add_line(catalog: Catalog, first: Correction, edit set: Corrections) {
+  proved require is_complete(catalog, set)
+  claim is_complete(catalog, set)
+  claim every c: Int {
+    set.has(c) == ((old set).has(c) or leads_to(catalog, first, c))
+  }
+
+  var next: Correction? = first
+  while next is some(last) and set.add(last) {
+    invariant set.has(first) or next == first
+    invariant every c: Int {
+      if (old set).has(c) { set.has(c) }
+    }
+
+    invariant every c: Int {
+      if set.has(c) or (next is some(n) and leads_to(catalog, n, c)) {
+        (old set).has(c) or leads_to(catalog, first, c)
+      }
+    }
+
+    invariant every notice: Int {
+      every c: Int {
+        if set.has(notice) and names(catalog, notice, c) {
+          set.has(c) or (next is some(n) and n == c)
+        }
+      }
+    }
+
+    next = catalog[last].target()
+  }
+
+  prove every c: Int {
+    if leads_to(catalog, first, c) { set.has(c) }
+  } by {
+    has_all_led_to(catalog, set, first, c)
+  }
+}
+
+// A complete set has all that its corrections lead to, and a notice there names each but the first.
+pub proof fn has_all_led_to(catalog: Catalog, set: Corrections, given: Int, c: Int) {
+  require is_complete(catalog, set), set.has(given), leads_to(catalog, given, c)
+  decreases max(given, 0)
+  claim set.has(c)
+  claim given == c or any notice: Int { set.has(notice) and names(catalog, notice, c) }
+
+  if given != c and catalog[given].target() is some(target) {
+    has_all_led_to(catalog, set, target, c)
   }
 }

@@ -89,6 +89,8 @@ pub type Cluster {
   }
   claim every member in @offices { keeps_targets(@catalog, member) }
   claim every _, envelope in @in_flight { brings_targets(@catalog, @offices, envelope) }
+  claim every member in @offices { has_backing(@catalog, @offices, member) }
+  claim every _, envelope in @in_flight { brings_backing(@catalog, @offices, envelope) }
 
 // Whether some office has a submission of `c` that's uncancelled, and that it's too late to cancel.
 spec fn is_firm(offices: [Office], c: Int) -> Bool {
@@ -304,6 +306,7 @@ fn Cluster.step(edit self, at: OfficeId, input: Input) {
     :receive(from, message) => is_true(@offices, Envelope { from, to: at, message })
       and is_vouched(@offices, @sheets, @latest_beginnings, Envelope { from, to: at, message })
       and brings_targets(@catalog, @offices, Envelope { from, to: at, message })
+      and brings_backing(@catalog, @offices, Envelope { from, to: at, message })
     :submit(_) | :timeout | :crash | :restart => true
   }
 
@@ -345,7 +348,34 @@ fn Cluster.step(edit self, at: OfficeId, input: Input) {
     sends_targets(@catalog, @offices, at, envelope, input)
   }
 
+  // What's held can't be cancelled, so what was backed still is.
+  prove keeps_held(@offices, before)
+  prove every sheet in @sheets { is_backed(@catalog, @offices, sheet.corrections) } by {
+    stays_backed(@catalog, @offices, before, sheet.corrections)
+  }
+
+  prove every member in before { has_backing(@catalog, @offices, member) } by {
+    keeps_backing(@catalog, @offices, before, member)
+  }
+
+  prove every _, envelope in @in_flight { brings_backing(@catalog, @offices, envelope) } by {
+    still_brings_backing(@catalog, @offices, before, envelope)
+  }
+
+  prove has_backing(@catalog, @offices, @offices[at]) by {
+    if input is :receive(from, message) {
+      still_brings_backing(@catalog, @offices, before, Envelope { from, to: at, message })
+    }
+
+    gains_backing(@catalog, @offices, at, before[at], input)
+  }
+
+  prove every envelope in output.sends { brings_backing(@catalog, @offices, envelope) } by {
+    sends_backing(@catalog, @offices, at, envelope, input)
+  }
+
   if output.sheet is some(sheet) {
+    prove is_backed(@catalog, @offices, sheet.corrections)
     prove has_majority(@offices, sheet)
     prove every other in @sheets { nest(sheet.corrections, other.corrections) } by {
       majorities_nest(@offices, sheet, other)
@@ -400,6 +430,7 @@ fn Cluster.post(edit self, envelope: Envelope) {
   proved require is_true(@offices, envelope)
   proved require is_vouched(@offices, @sheets, @latest_beginnings, envelope)
   proved require brings_targets(@catalog, @offices, envelope)
+  proved require brings_backing(@catalog, @offices, envelope)
 
   @in_flight[@next_message] = envelope
   @next_message += 1

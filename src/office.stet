@@ -148,6 +148,30 @@ pub spec fn Office.follows(self, earlier: Office) -> Bool {
     }
 }
 
+// Whether all that this office has come to hold on its last input came in that message, or was
+// submitted here, or is named by a notice that it holds, and any new proposal is what it holds.
+pub spec fn Office.holds_with_cause(self, earlier: Office, input: Input, catalog: Catalog) -> Bool {
+  opaque
+
+  contains(@held, earlier.held)
+    and (every c: Int {
+      is_seen = earlier.is_up and input is :receive(_, message) and message.carries(c)
+      if is_seen {
+        @held.has(c)
+      } else if @held.has(c) {
+        earlier.held.has(c)
+          or @submitted.has(c)
+          or any notice: Int { @held.has(notice) and names(catalog, notice, c) }
+      } else {
+        true
+      }
+    })
+    and if @attempt is some(now) {
+      contains(now.proposal, @held)
+        or (earlier.attempt is some(before) and now.proposal == before.proposal)
+    }
+}
+
 // Whether `voter` has said that it accepts this office's current proposal, in `input` or earlier.
 pub spec fn Office.has_vote(self, voter: Int, input: Input) -> Bool {
   @attempt is some(attempt)
@@ -198,6 +222,8 @@ pub fn Office.handle(edit self, input: Input, catalog: Catalog) -> Output {
     is_begun = @has_just_begun(old self, result.sheet is not none) and brings_in(catalog, @owed, c)
     @held.has(c) == ((old @held).has(c) or is_seen or is_begun)
   }
+
+  claim @holds_with_cause(old self, input, catalog)
 
   // While it's up it answers every proposal, and goes only by what it holds.
   claim if old @is_up and input is :receive(_, :propose(round, proposal)) {
@@ -344,6 +370,8 @@ fn Office.answer(edit self, round: Round, proposal: Corrections) -> Message {
 // Begins a sheet if one is owed and none is under way. A submission waits in `owed` until then,
 // since a steady stream of them would otherwise spoil every try.
 fn Office.begin_if_due(edit self, catalog: Catalog) -> List<Envelope> {
+  proved require is_complete(catalog, @held)
+
   if @attempt is not none or @owed.is_empty() { return [] }
   bring_in(catalog, @owed, edit @held)
   @propose(1)
@@ -387,6 +415,8 @@ fn Office.count_answer(
   answer: Answer,
   catalog: Catalog,
 ) -> Output {
+  proved require is_complete(catalog, @held)
+
   edit attempt = @attempt else return Output {}
   if round != @round or attempt.answers[from] is not :waiting { return Output {} }
   attempt.answers[from] = answer

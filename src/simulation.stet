@@ -3,7 +3,7 @@
 part proofs/simulation
 
 import random
-import ./catalog { is_complete }
+import ./catalog { has_all_led_to, is_complete, leads_to }
 import ./cluster { Cluster, Event, MessageId }
 import ./office { Answer, Correction, Envelope, Office, OfficeId, Round, Sheet }
 import ./scenario { Scenario, Step, Time, is_kept, is_taken, is_taken_back, is_up_after }
@@ -130,18 +130,18 @@ pub fn run(
   spec var cancels: List<Int> = []
   for done, step in steps {
     invariant has_played(simulation.cluster, steps, cancels, done)
+    invariant every index in cancels { index < done }
+    invariant every played in steps[..done] { played.office < scenario.offices.size }
 
     // A timer stops only when there's no next restart, so no later step can need it.
     invariant if simulation.next_restart is none { has_no_restart(steps[done..]) }
 
     simulation.run_tasks(step.time, observe)
+    spec earlier = simulation.cluster
     happening = simulation.play(step, steps[done + 1..])
-    spec cancels = if happening is :played(_) and step.action is :cancel(_) {
-      cancels + [done]
-    } else {
-      cancels
-    }
-
+    spec has_cancelled = happening is :played(_) and step.action is :cancel(_)
+    proof one_more_step(simulation.cluster, earlier, steps, cancels, done, has_cancelled)
+    spec cancels = if has_cancelled { cancels + [done] } else { cancels }
     observe(step.time, happening)
     simulation.note_sheets(observe)
   }
@@ -151,6 +151,26 @@ pub fn run(
     if has_majority_up(simulation.cluster) and member.is_up { member.owed.is_empty() }
   } by {
     nothing_is_owed(simulation, id)
+  }
+
+  prove every sheet in simulation.cluster.sheets {
+    every c: Int {
+      if sheet.corrections.has(c) { scenario.submits(c) }
+    }
+  } by {
+    issues_what_is_submitted(scenario, simulation.cluster, steps, cancels, sheet, c)
+  }
+
+  prove every index, step in steps {
+    every c: Int {
+      if has_majority_up(simulation.cluster)
+          and is_taken(scenario.corrections, steps, index, c)
+          and is_up_after(steps, step.office) {
+        simulation.cluster.has_issued(step.office, c) or is_taken_back(steps, cancels, index)
+      }
+    }
+  } by {
+    issues_what_it_took(simulation.cluster, steps, cancels, index, c)
   }
 
   Outcome {

@@ -93,6 +93,122 @@ proof fn sends_targets(
   claim brings_targets(catalog, offices, sent)
 }
 
+// What an office holds is backed, and so is its proposal.
+spec fn has_backing(catalog: Catalog, offices: [Office], member: Office) -> Bool {
+  opaque
+
+  is_backed(catalog, offices, member.held)
+    and if member.attempt is some(attempt) { is_backed(catalog, offices, attempt.proposal) }
+}
+
+// A refusal can have a correction without the notice that backs it, but only if that was in the
+// proposal, and so its recipient holds it.
+spec fn brings_backing(catalog: Catalog, offices: [Office], envelope: Envelope) -> Bool {
+  opaque
+
+  if envelope.to >= offices.size { return false }
+  match envelope.message {
+    :propose(_, proposal) => is_backed(catalog, offices, proposal)
+    :accept(_) => true
+    :refuse(_, lacking) => every c: Int {
+      if lacking.has(c) {
+        is_firm(offices, c) or any notice: Int {
+          names(catalog, notice, c)
+            and (lacking.has(notice) or offices[envelope.to].held.has(notice))
+        }
+      }
+    }
+  }
+}
+
+// No office has dropped anything that it held, or its submission of such a correction.
+spec fn keeps_held(offices: [Office], earlier: [Office]) -> Bool {
+  offices.size == earlier.size and every id, was in earlier {
+    every c: Int {
+      if was.held.has(c) {
+        offices[id].held.has(c) and (offices[id].submitted.has(c) or not was.submitted.has(c))
+      }
+    }
+  }
+}
+
+proof fn stays_firm(offices: [Office], earlier: [Office]) {
+  require keeps_held(offices, earlier)
+  claim every c: Int {
+    if is_firm(earlier, c) { is_firm(offices, c) }
+  }
+}
+
+proof fn stays_backed(catalog: Catalog, offices: [Office], earlier: [Office], set: Corrections) {
+  require keeps_held(offices, earlier), is_backed(catalog, earlier, set)
+  claim is_backed(catalog, offices, set)
+
+  stays_firm(offices, earlier)
+}
+
+proof fn keeps_backing(catalog: Catalog, offices: [Office], earlier: [Office], member: Office) {
+  require keeps_held(offices, earlier), has_backing(catalog, earlier, member)
+  claim has_backing(catalog, offices, member)
+
+  stays_firm(offices, earlier)
+}
+
+proof fn still_brings_backing(
+  catalog: Catalog,
+  offices: [Office],
+  earlier: [Office],
+  sent: Envelope,
+) {
+  require keeps_held(offices, earlier), brings_backing(catalog, earlier, sent)
+  claim brings_backing(catalog, offices, sent)
+
+  stays_firm(offices, earlier)
+}
+
+// What an office comes to hold is backed in the message that it came in, or was submitted there, or
+// is named by a notice that it holds.
+proof fn gains_backing(
+  catalog: Catalog,
+  offices: [Office],
+  at: OfficeId,
+  was: Office,
+  input: Input,
+) {
+  require at < offices.size,
+    has_backing(catalog, offices, was),
+    offices[at].holds_with_cause(was, input, catalog)
+  require if input is :receive(from, message) {
+    brings_backing(catalog, offices, Envelope { from, to: at, message })
+  }
+
+  claim has_backing(catalog, offices, offices[at])
+
+  prove is_backed(catalog, offices, offices[at].held)
+}
+
+proof fn sends_backing(
+  catalog: Catalog,
+  offices: [Office],
+  at: OfficeId,
+  sent: Envelope,
+  input: Input,
+) {
+  require at < offices.size, offices[at].office_count == offices.size
+  require offices[at].may_send(sent, input), has_backing(catalog, offices, offices[at])
+  require if input is :receive(from, message) {
+    brings_targets(catalog, offices, Envelope { from, to: at, message })
+  }
+
+  claim brings_backing(catalog, offices, sent)
+
+  if sent.message is :refuse(_, lacking) {
+    prove is_backed(catalog, offices, offices[at].held)
+    prove every c: Int {
+      if offices[at].held.has(c) { lacking.has(c) or offices[sent.to].held.has(c) }
+    }
+  }
+}
+
 // Two majorities share an office, and the sets that one office accepts nest.
 proof fn majorities_nest(offices: [Office], a: Sheet, b: Sheet) {
   require has_majority(offices, a), has_majority(offices, b)

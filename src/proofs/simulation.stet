@@ -36,6 +36,48 @@ spec fn follows_step(cluster: Cluster, earlier: Cluster, step: Step) -> Bool {
   }
 }
 
+proof fn one_more_step(
+  cluster: Cluster,
+  earlier: Cluster,
+  steps: [Step],
+  cancels: [Int],
+  done: Int,
+  has_cancelled: Bool,
+) {
+  require 0 <= done < steps.size, follows_step(cluster, earlier, steps[done])
+  require has_played(earlier, steps, cancels, done), every index in cancels { index < done }
+  require has_cancelled
+    == (steps[done].action is :cancel(c) and earlier.is_cancellable(steps[done].office, c))
+  claim has_played(cluster, steps, if has_cancelled { cancels + [done] } else { cancels }, done + 1)
+
+  later_cancels = if has_cancelled { cancels + [done] } else { cancels }
+  prove every id, member in cluster.offices {
+    every c: Int {
+      member.submitted.has(c) == is_kept(steps, later_cancels, done + 1, id, c)
+    }
+  } by {
+    is_kept_after(steps, cancels, done, has_cancelled, id, c)
+  }
+}
+
+proof fn is_kept_after(
+  steps: [Step],
+  cancels: [Int],
+  done: Int,
+  has_cancelled: Bool,
+  at: Int,
+  c: Int,
+) {
+  require 0 <= done < steps.size, every index in cancels { index < done }
+  claim is_kept(steps, if has_cancelled { cancels + [done] } else { cancels }, done + 1, at, c)
+    == match steps[done].action {
+      :submit(given)
+        if steps[done].office == at and given == c and is_up_after(steps[..done], at) => true
+      :cancel(named) if steps[done].office == at and named == c and has_cancelled => false
+      else => is_kept(steps, cancels, done, at, c)
+    }
+}
+
 spec fn is_scheduled(tasks: [Scheduled], timer: Timer) -> Bool {
   any scheduled in tasks { scheduled.task is :expire(found) and found == timer }
 }
@@ -91,5 +133,50 @@ proof fn nothing_is_owed(simulation: Simulation, id: Int) {
 
   if simulation.cluster.offices[id].attempt is some(attempt) {
     all_that_are_up_have_answered(simulation.cluster.offices, attempt.answers)
+  }
+}
+
+// A correction on a sheet was given in a step, or else a notice names it and some step submits it.
+proof fn issues_what_is_submitted(
+  scenario: Scenario,
+  cluster: Cluster,
+  steps: [Step],
+  cancels: [Int],
+  sheet: Sheet,
+  c: Int,
+) {
+  require scenario.submits_targets(), cluster.catalog == scenario.corrections
+  require every step in steps { scenario.steps.has(step) }
+  require has_played(cluster, steps, cancels, steps.size), cluster.sheets.has(sheet)
+  claim if sheet.corrections.has(c) { scenario.submits(c) }
+}
+
+proof fn issues_all_led_to(cluster: Cluster, at: Int, given: Int, c: Int) {
+  require cluster.has_issued(at, given), leads_to(cluster.catalog, given, c)
+  claim cluster.has_issued(at, c)
+
+  prove every sheet in cluster.sheets {
+    if sheet.corrections.has(given) { sheet.corrections.has(c) }
+  } by {
+    has_all_led_to(cluster.catalog, sheet.corrections, given, c)
+  }
+}
+
+// An office that owes nothing has issued each submission that it kept, and a sheet has all that its
+// notices lead to.
+proof fn issues_what_it_took(cluster: Cluster, steps: [Step], cancels: [Int], index: Int, c: Int) {
+  require has_played(cluster, steps, cancels, steps.size)
+  require is_taken(cluster.catalog, steps, index, c), is_up_after(steps, steps[index].office)
+  require steps[index].office < cluster.offices.size
+  require every member in cluster.offices {
+    if member.is_up { member.owed.is_empty() }
+  }
+
+  claim cluster.has_issued(steps[index].office, c) or is_taken_back(steps, cancels, index)
+
+  at = steps[index].office
+  if steps[index].action is :submit(given) and not is_taken_back(steps, cancels, index) {
+    prove is_kept(steps, cancels, steps.size, at, given)
+    issues_all_led_to(cluster, at, given, c)
   }
 }
