@@ -1252,3 +1252,37 @@ test "a cancelled correction is waiting if an office still has it through a noti
     expect run_command("play - {perfect}", input: input) == CommandResult { stdout }
   })
 }
+
+test "a wording with another space in it isn't both in force and struck out" with scenarios {
+  space = each("\u{a0}", "\t")
+  input = "offices A B C\n0 A submits hem 3 cm\n10 A submits hem 3{space}cm\n20 A withdraws #1\n"
+  stdout = "Edition 2: 2 corrections, 0 in force\n\nStruck out\n  #1 hem 3 cm\n"
+  with_tool(() => {
+    expect run_command("play - {perfect} --edition newest", input: input)
+      == CommandResult { stdout }
+  })
+}
+
+test "replacements with the same words are one, which is printed as first written" with scenarios {
+  lines: List<Text> = [
+    "offices A B C",
+    "0 A submits hem 3 cm",
+    "10 A submits hem 3\u{a0}cm",
+    "20 A replaces #1 with hem  4 cm",
+    "30 B replaces #1 with hem 4\tcm",
+    "40 C submits Hem 3 cm",
+  ]
+  stdout = """
+    Edition 3: 3 corrections, 2 in force
+      #2 (replaces #1) hem  4 cm
+      #3 Hem 3 cm
+
+    Struck out
+      #1 hem 3 cm
+
+    """
+  with_tool(() => {
+    expect run_command("play - {perfect} --edition newest", input: lines.join("\r\n") + "\r\n")
+      == CommandResult { stdout }
+  })
+}
