@@ -1,3 +1,5 @@
+import random
+
 const example = """
   # Steps needn't be in order.
   offices Leeds  Zürich
@@ -244,6 +246,55 @@ test "the offices are just the words on their line, or the first bad word is rep
     expect problems.is_empty()
     expect parsed.offices == names
   }
+}
+
+// No two of these are the same word, however alike they look.
+table Term   | text: Str {
+  hem        | "hem"
+  capital    | "Hem"
+  three      | "3"
+  cm         | "cm"
+  joined     | "3cm"
+  zero_width | "3\u{200b}cm"
+  accent     | "\u{e9}"
+  combining  | "e\u{301}"
+}
+
+const spaces: List<Text> = [" ", "  ", "\t", " \t", "\u{a0}", "\u{2009}", "\u{202f}", "\u{3000}"]
+
+type Phrase = List<Term> where 1 <= it.size <= 3
+
+// Each phrase is written several times, with spaces that are drawn afresh, and in no order of time.
+test "wordings are one correction just if they have the same words, and the first is kept" (
+  phrases: List<Phrase>,
+  seed: u32,
+) {
+  var rng = random.new(seed), text = "offices A\n0 A submits first\n0 A submits second"
+  var numbered = List<(Int, Phrase)>(), expected = List<Content>(), numbers = List<(Int, Int)>()
+  for _ in 0..6 * phrases.size {
+    (verb, phrase, time) = (rng.below(3), phrases[rng.below(phrases.size)], 1 + rng.below(9))
+    var wording: Text = phrase[0].text
+    for term in phrase[1..] { wording.add("{spaces[rng.below(spaces.size)]}{term.text}") }
+
+    text.add(
+      if verb == 0 {
+        "\n{time} A submits {wording}"
+      } else {
+        "\n{time} A replaces #{verb} with {wording}"
+      }
+    )
+    if not numbered.has((verb, phrase)) {
+      numbered.push((verb, phrase))
+      expected.push(if verb == 0 { :original(wording) } else { :replacement(verb - 1, wording) })
+    }
+
+    numbers.push((time, 2 + (numbered.find((verb, phrase)) else panic("not numbered"))))
+  }
+
+  parsed = parse(text)
+  expect parsed.corrections[2..] == expected
+  expect parsed.steps[2..].map(step => step.action)
+    == numbers.sorted_by(((time, _)) => time).map(((_, c)) => Action.submit(Size(c)))
 }
 
 test "a time is a whole number in range" {
