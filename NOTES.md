@@ -36,7 +36,7 @@ A notice is a correction that withdraws or replaces another, and all of these co
 - "Older" means having fewer corrections, whichever sheet came out first.
 - Runs of up to 100,000 corrections have to work, even if each replaces the last, and the time and memory that README.md gives are good enough. No larger run is refused.
 - A run ends when nothing more can happen. Corrections that are on no sheet are then listed with the reason, and the exit code is still 0. One is waiting if any office still has it, even through a notice, or else cancelled if a submission of it was, or else turned away.
-- In a script, the same verb, number and wording are the same correction, and corrections are numbered in the order they're first written. What follows `submits` is never a notice.
+- In a script, the same verb, number and words are the same correction, and corrections are numbered in the order they're first written. The wording that's printed is the one furthest up, whatever its time. What follows `submits` is never a notice.
 - A notice has to name a correction that a line above gives at the same time or earlier, and that isn't a withdrawal. That goes for each line that repeats the notice, too. Its `#N` is `#` and any run of digits, so `#01` is `#1`, and `#0` is a correction that no earlier step has.
 - `cancels #N` reads its number as a notice does, and needs the same line above, but may name a withdrawal. Its form is checked before its number.
 - Submitting a correction again issues another sheet, unless that office has a sheet under way that comes out with the correction on it. Then that one sheet serves for both, as the next one does if the correction is already waiting there.

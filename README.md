@@ -41,6 +41,8 @@ That's examples/spring.txt. It prints a timeline, and then:
 
 In a script, a comment starts with `#` and takes a whole line. Every word after `offices` names an office, and a script is refused if one of them starts with `#`.
 
+Wordings with the same words in the same order are the same, whatever spaces part them, in replacements too. The one that's written first is printed. Nothing else counts as alike. Wordings that differ in case, in how an accent is encoded or by an invisible character such as a zero-width space are two corrections, so withdrawing one leaves the other in force.
+
 `errata` exits with 1 for a mistake in a script or an edition that the run doesn't have, and with 2 for a bad option or a file that it can't read.
 
 Every sheet is kept whole, so memory grows with sheets times corrections: 100,000 corrections on as many sheets take about 2 seconds and 700 MB, even if each replaces the last. A large run's timeline can reach hundreds of megabytes, and `--timeline off` leaves it out. It lists every gap in every sheet, so if a fifth of those 100,000 are turned away, it's about 10 GB.

@@ -31,8 +31,8 @@ pub data Mistake { line: Int, problem: Problem }
 
 // The corrections that the lines so far have given.
 type Given {
-  numbers: Map<Content, Correction> = Map(),
-  contents: List<Content> = [],
+  numbers: Map<Content, Correction> = Map(),  // Its keys have single spaces.
+  contents: List<Content> = [],  // Each as it was first written.
   first_times: List<Time> = [],  // The earliest time that any of those lines has for each.
 }
 
@@ -160,7 +160,7 @@ fn Given.target(self, digits: Str, time: Time) -> Correction {
 
 // Gives a correction the next number, unless the same one already has a number.
 fn Given.add(edit self, content: Content, time: Time) -> Correction {
-  correction = @numbers.get_or_insert(content, @contents.size)
+  correction = @numbers.get_or_insert(with_single_spaces(content), @contents.size)
   if correction == @contents.size {
     @contents.push(content)
     @first_times.push(time)
@@ -169,6 +169,15 @@ fn Given.add(edit self, content: Content, time: Time) -> Correction {
   }
 
   correction
+}
+
+// Wordings with the same words in the same order are the same, whatever spaces part them.
+fn with_single_spaces(content: Content) -> Content {
+  match content {
+    :original(wording) => :original(unicode.words(wording).join(" "))
+    :withdrawal(_) => content
+    :replacement(target, wording) => :replacement(target, unicode.words(wording).join(" "))
+  }
 }
 
 // An office's crashes and restarts have to alternate. Each step comes with its line's number.
