@@ -1286,3 +1286,12 @@ test "replacements with the same words are one, which is printed as first writte
       == CommandResult { stdout }
   })
 }
+
+test "a step after a line break that isn't a newline doesn't vanish into the line before"
+    with scenarios {
+  input = "offices A B C\n0 A submits collar\u{2028}10 A withdraws #1\n"
+  stderr = "errata: line 2: this line has a line break in it that isn't a newline\n"
+  with_tool(() => {
+    expect run_command("play - {perfect}", input: input) == CommandResult { exit_code: 1, stderr }
+  })
+}
