@@ -297,6 +297,57 @@ test "wordings are one correction just if they have the same words, and the firs
     == numbers.sorted_by(((time, _)) => time).map(((_, c)) => Action.submit(Size(c)))
 }
 
+table Ending          | text: Str {
+  newline             | "\n"
+  windows             | "\r\n"
+  lone_return         | "\r"
+  vertical_tab        | "\u{b}"
+  form_feed           | "\u{c}"
+  next_line           | "\u{85}"
+  line_separator      | "\u{2028}"
+  paragraph_separator | "\u{2029}"
+}
+
+table Row | text: Str {
+  empty   | ""
+  blank   | " "
+  comment | "# a comment"
+  step    | "0 A submits hem"
+  mistake | "0 A sleeps"
+}
+
+// An editor shows each row on a line of its own, whichever way the one before it ends.
+test "each row that an editor shows is read by itself, or the first line that joins two is refused" (
+  rows: List<(Ending, Row)>,
+) {
+  var text = each("offices A", "offices A A"), line = 1, has_row = true
+  var joined: Int? = none, is_good = text == "offices A", step_count = 0
+  for (ending, row) in rows {
+    text.add("{ending.text}{row.text}")
+    if ending is :newline | :windows { (line, has_row) = (line + 1, false) }
+    if row is not :empty | :blank {
+      if has_row and joined is none { joined = line }
+      has_row = true
+    }
+
+    if row is :step { step_count += 1 }
+    if row is :mistake { is_good = false }
+
+    parsed = parse(text) catch mistake {
+      is_line_break = "{mistake.problem.message}".contains("line break")
+      expect if joined is none {
+        not is_good and not is_line_break
+      } else {
+        is_line_break and mistake.line == joined
+      }
+
+      continue
+    }
+
+    expect joined is none and is_good and parsed.steps.size == step_count
+  }
+}
+
 test "a time is a whole number in range" {
   time = each("-1", "1.5", "5ms", "72057594037927937", "99999999999999999999")
   expect parse("offices A\n{time} A crashes") fails Mistake { line: 2, problem: :bad_time }
