@@ -41,7 +41,8 @@ A notice is a correction that withdraws or replaces another, and all of these co
 - `cancels #N` reads its number as a notice does, and needs the same line above, but may name a withdrawal. Its form is checked before its number.
 - Submitting a correction again issues another sheet, unless that office has a sheet under way that comes out with the correction on it. Then that one sheet serves for both, as the next one does if the correction is already waiting there.
 - A script's steps may be in any order, and those for one time run as written, ahead of that time's messages. An office's crashes and restarts have to alternate.
-- An office's name is one word, and case matters. Any Unicode space parts words, and is dropped from the ends of a wording. Blank lines and lines that start with `#` are skipped. A time is from 0 to 2^56 ms.
+- An office's name is one word, and case matters. Any Unicode space but a line break parts words, and is dropped from the ends of a wording. Blank lines and lines that start with `#` are skipped. A time is from 0 to 2^56 ms.
+- A line break is at the end of a line, and so is dropped, if only spaces and other line breaks lie beyond it. One inside a line is reported ahead of any line's other mistakes, though not ahead of a script that isn't UTF-8. Lines are numbered by their newlines.
 - A comment may not follow the offices' names. A word on that line that starts with `#` is a mistake, and if the line also repeats a name, the mistake further left is reported. A `#` later in a name, or anywhere in a wording, is ordinary text, and nothing else marks a comment.
 - `random` restarts every office that it crashes, within `--span`, and makes no cancels.
 - `random --notices` turns some of the same submissions into notices, and changes no time, office or crash. The first correction is never a notice, and no two notices are the same.

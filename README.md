@@ -41,6 +41,8 @@ That's examples/spring.txt. It prints a timeline, and then:
 
 In a script, a comment starts with `#` and takes a whole line. Every word after `offices` names an office, and a script is refused if one of them starts with `#`.
 
+Only a newline ends a line. A script is refused if any line, even a comment, has a carriage return, U+000B, U+000C, U+0085, U+2028 or U+2029 inside it. At either end of a line they're dropped.
+
 Wordings with the same words in the same order are the same, whatever spaces part them, in replacements too. The one that's written first is printed. Nothing else counts as alike. Wordings that differ in case, in how an accent is encoded or by an invisible character such as a zero-width space are two corrections, so withdrawing one leaves the other in force.
 
 `errata` exits with 1 for a mistake in a script or an edition that the run doesn't have, and with 2 for a bad option or a file that it can't read.

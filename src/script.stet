@@ -13,6 +13,7 @@ import ./office { Correction, OfficeId }
 import ./scenario { Action, Scenario, Step, Time }
 
 pub table Problem  | message: LogLine {
+  line_break       | "this line has a line break in it that isn't a newline"
   no_offices       | "expected `offices` and the name of each"
   hash_name        | "an office's name can't start with `#`, and a comment needs a line of its own"
   repeated_office  | "two offices have the same name"
@@ -47,6 +48,7 @@ pub fn parse(text: Str) -> Scenario {
   var lines = List<(Int, Str)>()
   for index, written in text.lines() {
     line = unicode.trim(written)
+    if line.chars.any(is_line_break) { fail Mistake { line: index + 1, problem: :line_break } }
     if not line.is_empty() and not line.starts_with("#") { lines.push((index + 1, line)) }
   }
 
@@ -74,6 +76,11 @@ pub fn parse(text: Str) -> Scenario {
     corrections: given.contents,
     steps: steps.map(((_, step)) => step),
   }
+}
+
+// An editor may start a new line at any of these, so what follows one could pass for a step.
+fn is_line_break(c: Char) -> Bool {
+  c is '\r' | '\u{b}' | '\u{c}' | '\u{85}' | '\u{2028}' | '\u{2029}'
 }
 
 fn parse_offices(line: Str) -> Map<Text, OfficeId> {

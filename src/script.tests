@@ -200,11 +200,20 @@ expect parse("offices A\n2 A crashes\n1 A crashes") fails Mistake {
 expect parse("offices A\n2 A crashes\n1 A restarts") fails Mistake { line: 3, problem: :already_up }
 
 test "every kind of space parts words, and is dropped from the ends of a line" {
-  space = each("\u{a0}", "\u{202f}", "\u{3000}", "\u{b}")
+  space = each("\u{a0}", "\u{202f}", "\u{3000}", "\u{2003}")
   plain = "offices A B C \n \n # a comment\n0 A submits hem\n 1 C submits hem "
   expect parse("offices A B{space}C").offices == ["A", "B", "C"]
   expect parse(plain.replace(" ", space)) == parse(plain)
   expect parse("offices A\n0 A submits {space}") fails Mistake { line: 2, problem: :bad_action }
+}
+
+test "a line break is dropped from either end of a line, and refused inside one" {
+  mark = each("\r", "\u{b}", "\u{c}", "\u{85}", "\u{2028}", "\u{2029}")
+  plain = "_offices A B_ \n_\n _# a comment_\n_0 A submits hem__"
+  expect parse(plain.replace("_", mark)) == parse(plain.replace("_", ""))
+  expect parse("offices A{mark}B") fails Mistake { line: 1, problem: :line_break }
+  expect parse("# a{mark}offices A") fails Mistake { line: 1, problem: :line_break }
+  expect parse("offices A\n0 A submits {mark}") fails Mistake { line: 2, problem: :bad_action }
 }
 
 table Word    | text: Str | is_name: Bool {
@@ -223,7 +232,7 @@ table Space   | text: Str {
   plain       | " "
   several     | " \t "
   tab         | "\t"
-  lone_return | "\r"
+  thin        | "\u{2009}"
   no_break    | "\u{a0}"
   ideographic | "\u{3000}"
 }
@@ -334,11 +343,10 @@ test "each row that an editor shows is read by itself, or the first line that jo
     if row is :mistake { is_good = false }
 
     parsed = parse(text) catch mistake {
-      is_line_break = "{mistake.problem.message}".contains("line break")
       expect if joined is none {
-        not is_good and not is_line_break
+        not is_good and mistake.problem is not :line_break
       } else {
-        is_line_break and mistake.line == joined
+        mistake.problem is :line_break and mistake.line == joined
       }
 
       continue
