@@ -27,3 +27,7 @@ expect_text err 'no such file or folder'
 
 expect_exit 0 "$PROGRAM" --help
 expect_text out usage
+
+expect_exit 2 "$PROGRAM" random --offices 72057594037927936
+expect_text err '--offices'
+[ ! -s out ] || { echo "a bad option printed: $(cat out)"; exit 1; }
