@@ -1295,3 +1295,20 @@ test "a step after a line break that isn't a newline doesn't vanish into the lin
     expect run_command("play - {perfect}", input: input) == CommandResult { exit_code: 1, stderr }
   })
 }
+
+test "a number of offices runs if it's from 1 to 100,000, and is otherwise a bad option" (
+  drawn: Int,
+) with scenarios {
+  count = each(100_001, 100_000, 1, 0, drawn)
+  with_tool(() => {
+    result = run_command("random --offices={count} --corrections 0 --crashes 0")
+    if 1 <= count <= 100_000 {
+      expect result
+        == CommandResult { stdout: "0 sheets in 0 editions, with 0 of 0 corrections.\n" }
+    } else {
+      expect result.exit_code == 2
+        and result.stdout.is_empty()
+        and result.stderr.contains("--offices")
+    }
+  })
+}
