@@ -11,7 +11,7 @@ A sewing pattern publisher issues correction sheets from several offices, with n
     tmp/errata random --offices 7 --corrections 30 --crashes 5 --loss 40 --seed 2
     tmp/errata play examples/spring.txt --timeline messages
 
-`random` makes up submissions and crashes, and `play` reads them from a script (`-` is standard input). The seed decides what `random` makes up and what the network does, so the same seed gives the same run. `random --help` lists the options. A script names the offices, and then has a step on each line, with its time in milliseconds:
+`random` makes up submissions and crashes, and `play` reads them from a script (`-` is standard input). The seed decides what `random` makes up and what the network does, so the same seed gives the same run. `random --help` lists the options, and `--offices` can be at most 100,000. A script names the offices, and then has a step on each line, with its time in milliseconds:
 
     offices Leeds Lyon Osaka
     0 Leeds submits Coat 114: cut two of the collar, not one
@@ -47,7 +47,7 @@ Wordings with the same words in the same order are the same, whatever spaces par
 
 `errata` exits with 1 for a mistake in a script or an edition that the run doesn't have, and with 2 for a bad option or a file that it can't read.
 
-Every sheet is kept whole, so memory grows with sheets times corrections: 100,000 corrections on as many sheets take about 2 seconds and 700 MB, even if each replaces the last. A large run's timeline can reach hundreds of megabytes, and `--timeline off` leaves it out. It lists every gap in every sheet, so if a fifth of those 100,000 are turned away, it's about 10 GB.
+Every sheet is kept whole, so memory grows with sheets times corrections: 100,000 corrections on as many sheets take about 2 seconds and 700 MB, even if each replaces the last. A large run's timeline can reach hundreds of megabytes, and `--timeline off` leaves it out. It lists every gap in every sheet, so if a fifth of those 100,000 are turned away, it's about 10 GB. Time also grows with the square of the number of offices: `random --offices 100000` takes about 15 seconds for its 10 corrections.
 
 ## When a correction is wrong
 

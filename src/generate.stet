@@ -2,10 +2,11 @@
 import cli
 import random
 import ./catalog { Catalog, Content }
-import ./cluster { OfficeCount }
 import ./office { Correction }
 import ./scenario { Scenario, Step, Time, submit_all }
 
+// This limit is only for `random`. A script can name any number of offices.
+pub type OfficeCount = Int where 1 <= it <= 100_000
 pub type Share = Int where 0 <= it <= 100
 
 pub data Shape {

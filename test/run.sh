@@ -31,3 +31,6 @@ expect_text out usage
 expect_exit 2 "$PROGRAM" random --offices 72057594037927936
 expect_text err '--offices'
 [ ! -s out ] || { echo "a bad option printed: $(cat out)"; exit 1; }
+
+expect_exit 0 "$PROGRAM" random --help
+expect_text out 'how many offices there are (1 to 100000)'
