@@ -9,7 +9,7 @@ None.
 3. A sheet contains nothing that nobody submitted.
 4. A sheet is issued only after a majority of all the offices have accepted that exact set.
 5. A sheet that's begun after another was issued never drops a correction from it.
-6. An office issues each correction that's submitted to it while it's up, and all that that leads to, once that office and a majority are up and stay up. Only a cancel at that same office, which takes that submission back, excuses it.
+6. An office issues each correction that's submitted to it while it's up, and all that that leads to, once that office and a majority are up and stay up. That's promised only once submissions stop, at every office. Only a cancel at that same office, which takes that submission back, excuses it.
 7. No script that's played has an office whose name starts with `#`.
 8. No sheet has a notice without the correction that it names.
 9. A correction that's struck out on a sheet is never in force on a newer one.

@@ -4,6 +4,8 @@ A sewing pattern publisher issues correction sheets from several offices, with n
 
 `errata` runs the offices on a simulated network that delays, loses and repeats messages, and prints the chain of sheets with their differences. Sheets that have the same corrections are one *edition*. The *older* of two sheets is the one with fewer corrections, whichever came out first. When two offices are at work at once, an older sheet can come out later than a newer one.
 
+A correction is promised a sheet only once submissions stop. Until then a steadily busy office can hold up another, even with nothing down or lost, since each of the other's tries lacks the busy one's latest correction. That can leave a slip in force while its withdrawal waits.
+
 ## Running it
 
     stet build -o tmp/errata
@@ -178,7 +180,7 @@ That doesn't say that a good script is accepted, that its offices are just the w
 
 ## What's only tested
 
-- That a run ends, and doesn't panic. Sheets coming out at all rests on that.
+- That a run ends, and doesn't panic. Sheets coming out at all rests on that, and nothing is promised of how soon they do while submissions keep coming.
 - The clock and the network: that messages are passed on at all, the times that are shown, how long messages take, how many are lost or repeated, and when a silent peer is asked again.
 - The rest of reading a script, including how its corrections are numbered, and that a notice or a cancel comes no earlier than what it names. Reading the options, and the rest of making up a scenario from the seed.
 - That a correction stays off the sheets once it's cancelled at every office that took it, including any where a notice brought it in.

@@ -86,3 +86,14 @@ awk 'BEGIN {
 }' > script
 expect_totals '1 sheet in 1 edition, with 1 of 100,000' play script
 [ "$(grep -c '(turned away' out)" = 99998 ] || { echo "wrong number turned away"; exit 1; }
+
+# A is busy until 100,000 ms, and holds up C's withdrawal until then. It comes out once A stops.
+awk 'BEGIN {
+  print "offices A B C"
+  print 11, "C submits hem 30 cm"
+  print 20, "C withdraws #1"
+  for (n = 0; n <= 100000; n += 2) print n, "A submits fix", n
+}' > script
+expect_totals 'with 50,003 of 50,003' play script --loss 0 --repeats 0 --max-delay 1
+grep -B 1 -F '+ #2 (withdraws #1)' out | grep -qF 'issued by C at 100007 ms' \
+  || { echo "the withdrawal didn't come out as A stopped"; exit 1; }
