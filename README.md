@@ -123,33 +123,34 @@ A correction waits at an office only while it, or a notice that leads to it, has
 
 All of this holds for any number of offices, however submissions, cancels, crashes and restarts are timed, and however messages are delayed, lost or repeated. Notices count as corrections throughout.
 
-An office *takes* what's submitted to it while it's up, along with whatever a notice brings in. It *holds* a correction once it has proposed it, or has seen it in a proposal or an answer. One that it has taken but doesn't yet hold *only waits* there.
+An office *takes* what's submitted to it while it's up. It *holds* a correction once it has proposed it, or has seen it in a proposal or an answer. One that it doesn't yet hold *only waits* there, if it or a notice that leads to it has an uncancelled submission there.
 
 **The sheets** (src/cluster.stet):
 
 - Of any two issued sheets, one contains every correction on the other.
 - A sheet includes all the corrections that its office held when it began, and all that were waiting there.
 - A sheet contains every sheet that any office had issued when it began.
-- A sheet contains nothing that nobody submitted. It can have a correction that was turned away or cancelled, if a notice or another submission brought it in.
+- A sheet contains nothing that nobody submitted. Each correction on it has an uncancelled submission at some office, or else a notice on that sheet names it.
 - No sheet has a notice without the correction that it names.
 - A sheet is issued only after more than half of all the offices have accepted that exact set.
 
 **An office** (src/office.stet and src/cluster.stet):
 
 - It owes a sheet for each submission that it takes, until it issues one with that correction or cancels the submission, and no longer. So submitting a correction that's on the sheet under way issues no second sheet.
-- From the moment that it takes a notice, and for as long as it has that notice, it also has what the notice names, and what that names in turn.
+- When it begins a sheet, it comes to hold just what it owes and what that leads to. All else that it holds came in a proposal or an answer.
 - While it's up, it answers each proposal by what it holds, and leaves out what only waits. While it's down, it sends and issues nothing.
 - Each of its tries proposes all that it holds, including all that its peers have said it lacks.
 - It issues the sheet as soon as a majority have accepted its current try.
-- A cancel works exactly when the office is up, the correction only waits there, and no notice that waits there names it.
-- A cancel takes back only the correction that it names, and only at that office. It sends and issues nothing.
+- A cancel works exactly when the office is up, has its own uncancelled submission of the correction, and doesn't yet hold it.
+- A cancel takes back only that office's submissions of the correction that it names, and so what only they brought in. It leaves all that's held, and sends and issues nothing.
 
 The proofs assume that nobody forges or alters a message, and that a crash doesn't erase an office's corrections or its count of its own proposals.
 
 **A run** (src/simulation.stet):
 
-- The offices take exactly the corrections that are submitted to an office that's up, and those that the notices among them bring in. Steps go in order of time, and as written within one time.
-- If a run ends with a majority up, each office that's up has issued every correction that it took. That leaves out a correction that it was later asked to cancel, if a cancel of it worked there or at any other office.
+- Each office keeps exactly the submissions that came while it was up, less those that its own later cancels took back. Steps go in order of time, and as written within one time.
+- No correction is in force on a sheet unless some office took a submission of that very correction, and didn't cancel it.
+- If a run ends with a majority up, each office that's up has issued every submission that it took, and all that those lead to. That leaves out only a submission that a later cancel at that same office took back.
 - A step that can't cancel changes nothing but the clock. Its line in the timeline is only tested.
 
 Those start from the steps as they were read or made up, and say nothing of a run that panics or never ends.
@@ -182,8 +183,7 @@ That doesn't say that a good script is accepted, that its offices are just the w
 
 - That a run ends, and doesn't panic. Sheets coming out at all rests on that, and nothing is promised of how soon they do while submissions keep coming.
 - The clock and the network: that messages are passed on at all, the times that are shown, how long messages take, how many are lost or repeated, and when a silent peer is asked again.
-- The rest of reading a script, including how its corrections are numbered, and that a notice or a cancel comes no earlier than what it names. Reading the options, and the rest of making up a scenario from the seed.
-- That a correction stays off the sheets once it's cancelled at every office that took it, including any where a notice brought it in.
+- The rest of reading a script, including how its corrections are numbered, which wordings are the same, which line breaks are refused, and that a notice or a cancel comes no earlier than what it names. Reading the options, and the rest of making up a scenario from the seed.
 - That a whole run is the same without its steps that can't cancel.
 - The printed timeline and chain, the order of the sheets within an edition, and the list of corrections that are on no sheet, with their reasons. One test reads the printed chain back, and compares it with each sheet in the timeline.
 - Which edition `--edition` prints and how, and that strikes, whole sheets and rivals are listed once each and by number. One test works those out again from the printed chain's `+` lines.

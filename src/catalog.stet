@@ -57,6 +57,7 @@ pub fn bring_in(catalog: Catalog, given: Corrections, edit set: Corrections) {
     set.has(c) == ((old set).has(c) or brings_in(catalog, given, c))
   }
 
+  // So it adds all of `given`, and anything else only with a notice that names it.
   claim every c: Int {
     if given.has(c) { set.has(c) }
   }
@@ -76,7 +77,7 @@ pub fn bring_in(catalog: Catalog, given: Corrections, edit set: Corrections) {
       set.has(c) == ((old set).has(c) or any one in firsts[..done] { leads_to(catalog, one, c) })
     }
 
-    add_line(catalog, first, edit set)
+    bring_in_one(catalog, first, edit set)
   }
 
   prove every first in firsts {
@@ -90,7 +91,7 @@ pub fn bring_in(catalog: Catalog, given: Corrections, edit set: Corrections) {
   }
 }
 
-fn add_line(catalog: Catalog, first: Correction, edit set: Corrections) {
+fn bring_in_one(catalog: Catalog, first: Correction, edit set: Corrections) {
   proved require is_complete(catalog, set)
   claim is_complete(catalog, set)
   claim every c: Int {

@@ -51,8 +51,8 @@ pub type Office {
   pub readonly is_up: Bool = true,
   // All that this office has proposed, or has seen in a proposal or an answer.
   pub readonly held: Corrections = BitSet.new(),
-  // Each correction that has an uncancelled submission here. What a notice names is in neither this
-  // nor `owed` on that notice's account, so nothing of it is left if the notice is cancelled.
+  // Each correction that has an uncancelled submission here. What a notice leads to is only looked
+  // up as a sheet begins, so that cancelling the notice leaves none of it behind.
   pub readonly submitted: Corrections = BitSet.new(),
   // Those that haven't been on a sheet of this office's since they were last submitted.
   pub readonly owed: Corrections = BitSet.new(),
@@ -156,15 +156,10 @@ pub spec fn Office.holds_with_cause(self, earlier: Office, input: Input, catalog
   contains(@held, earlier.held)
     and (every c: Int {
       is_seen = earlier.is_up and input is :receive(_, message) and message.carries(c)
-      if is_seen {
-        @held.has(c)
-      } else if @held.has(c) {
-        earlier.held.has(c)
-          or @submitted.has(c)
-          or any notice: Int { @held.has(notice) and names(catalog, notice, c) }
-      } else {
-        true
-      }
+      has_cause = earlier.held.has(c)
+        or @submitted.has(c)
+        or any notice: Int { @held.has(notice) and names(catalog, notice, c) }
+      if is_seen { @held.has(c) } else { has_cause or not @held.has(c) }
     })
     and if @attempt is some(now) {
       contains(now.proposal, @held)
