@@ -130,7 +130,7 @@ fn bring_in_one(catalog: Catalog, first: Correction, edit set: Corrections) {
 }
 
 // A complete set has all that its corrections lead to, and a notice there names each but the first.
-pub proof fn has_all_led_to(catalog: Catalog, set: Corrections, given: Int, c: Int) {
+proof fn has_all_led_to(catalog: Catalog, set: Corrections, given: Int, c: Int) {
   require is_complete(catalog, set), set.has(given), leads_to(catalog, given, c)
   decreases max(given, 0)
   claim set.has(c)

@@ -375,7 +375,7 @@ fn Cluster.step(edit self, at: OfficeId, input: Input) {
   }
 
   if output.sheet is some(sheet) {
-    prove is_backed(@catalog, @offices, sheet.corrections)
+    prove have_accepted(before, sheet.answers, sheet.corrections)
     prove has_majority(@offices, sheet)
     prove every other in @sheets { nest(sheet.corrections, other.corrections) } by {
       majorities_nest(@offices, sheet, other)
@@ -387,6 +387,10 @@ fn Cluster.step(edit self, at: OfficeId, input: Input) {
       }
     } by {
       later_contains_earlier(@offices, @sheets, index, sheet, @latest_beginnings[at])
+    }
+
+    prove is_backed(@catalog, @offices, sheet.corrections) by {
+      backs_proposal(@catalog, @offices, before[at], sheet.corrections)
     }
 
     prove covers(sheet.corrections, @latest_beginnings[at])

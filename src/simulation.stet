@@ -3,7 +3,7 @@
 part proofs/simulation
 
 import random
-import ./catalog { has_all_led_to, is_complete, leads_to }
+import ./catalog { is_complete, leads_to }
 import ./cluster { Cluster, Event, MessageId }
 import ./office { Answer, Correction, Envelope, Office, OfficeId, Round, Sheet }
 import ./scenario { Scenario, Step, Time, is_kept, is_taken, is_taken_back, is_up_after }

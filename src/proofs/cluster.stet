@@ -132,25 +132,20 @@ spec fn keeps_held(offices: [Office], earlier: [Office]) -> Bool {
   }
 }
 
-proof fn stays_firm(offices: [Office], earlier: [Office]) {
-  require keeps_held(offices, earlier)
-  claim every c: Int {
-    if is_firm(earlier, c) { is_firm(offices, c) }
-  }
-}
-
 proof fn stays_backed(catalog: Catalog, offices: [Office], earlier: [Office], set: Corrections) {
   require keeps_held(offices, earlier), is_backed(catalog, earlier, set)
   claim is_backed(catalog, offices, set)
+}
 
-  stays_firm(offices, earlier)
+proof fn backs_proposal(catalog: Catalog, offices: [Office], member: Office, set: Corrections) {
+  require has_backing(catalog, offices, member),
+    member.attempt is some(attempt) and set == attempt.proposal
+  claim is_backed(catalog, offices, set)
 }
 
 proof fn keeps_backing(catalog: Catalog, offices: [Office], earlier: [Office], member: Office) {
   require keeps_held(offices, earlier), has_backing(catalog, earlier, member)
   claim has_backing(catalog, offices, member)
-
-  stays_firm(offices, earlier)
 }
 
 proof fn still_brings_backing(
@@ -161,8 +156,6 @@ proof fn still_brings_backing(
 ) {
   require keeps_held(offices, earlier), brings_backing(catalog, earlier, sent)
   claim brings_backing(catalog, offices, sent)
-
-  stays_firm(offices, earlier)
 }
 
 // What an office comes to hold is backed in the message that it came in, or was submitted there, or

@@ -154,12 +154,6 @@ proof fn issues_what_is_submitted(
 proof fn issues_all_led_to(cluster: Cluster, at: Int, given: Int, c: Int) {
   require cluster.has_issued(at, given), leads_to(cluster.catalog, given, c)
   claim cluster.has_issued(at, c)
-
-  prove every sheet in cluster.sheets {
-    if sheet.corrections.has(given) { sheet.corrections.has(c) }
-  } by {
-    has_all_led_to(cluster.catalog, sheet.corrections, given, c)
-  }
 }
 
 // An office that owes nothing has issued each submission that it kept, and a sheet has all that its
@@ -176,7 +170,6 @@ proof fn issues_what_it_took(cluster: Cluster, steps: [Step], cancels: [Int], in
 
   at = steps[index].office
   if steps[index].action is :submit(given) and not is_taken_back(steps, cancels, index) {
-    prove is_kept(steps, cancels, steps.size, at, given)
     issues_all_led_to(cluster, at, given, c)
   }
 }
