@@ -1,12 +1,27 @@
 // These tests run the real main on a simulated machine.
 import server/scenarios { CommandResult, run_command, write_file }
 
+with scenarios
+
+// Gives `scene` one machine for all its commands and files.
 fn with_tool(scene: fn()) { scenarios.run(main, autostart: false, scene) }
+
+// Runs one command on a machine of its own.
+fn errata(arguments: Str, input: Str = "") -> CommandResult {
+  var ended: CommandResult? = none
+  with_tool(() => { ended = run_command(arguments, input: input) })
+  ended else panic("the command didn't run")
+}
 
 // Every message takes 1 ms and arrives once, so a run can be worked out by hand.
 const perfect = "--loss 0 --repeats 0 --max-delay 1"
 
-test "it prints the chain with its differences, and what's on no sheet" with scenarios {
+// Plays a script on that perfect network.
+fn play(input: Str, options: Str = "") -> CommandResult {
+  errata("play - {perfect} {options}", input)
+}
+
+test "it prints the chain with its differences, and what's on no sheet" {
   input = """
     offices Leeds Lyon Osaka
     0 Osaka crashes
@@ -35,32 +50,26 @@ test "it prints the chain with its differences, and what's on no sheet" with sce
     3 sheets in 2 editions, with 3 of 5 corrections.
 
     """
-  with_tool(() => {
-    expect run_command("play - {perfect} --timeline off", input: input) == CommandResult { stdout }
-  })
+  expect play(input, "--timeline off") == CommandResult { stdout }
 }
 
-test "submitting again issues another sheet, unless the one under way has it" with scenarios {
+test "submitting again issues another sheet, unless the one under way has it" {
   // A's first sheet comes out at 2 ms, after that time's steps.
   (again, sheets) =
     each(("1 A", "1 sheet"), ("2 A", "1 sheet"), ("3 A", "2 sheets"), ("1 B", "2 sheets"))
 
   input = "offices A B C\n0 A submits x\n{again} submits x"
-  with_tool(() => {
-    stdout = run_command("play - {perfect}", input: input).stdout
-    expect stdout.lines().last() == "{sheets} in 1 edition, with 1 of 1 correction."
-  })
+  stdout = play(input).stdout
+  expect stdout.lines().last() == "{sheets} in 1 edition, with 1 of 1 correction."
 }
 
-test "submitting a waiting correction again issues no further sheet" with scenarios {
+test "submitting a waiting correction again issues no further sheet" {
   input = "offices A B C\n0 A submits x\n1 A submits y\n1 A submits y"
-  with_tool(() => {
-    stdout = run_command("play - {perfect}", input: input).stdout
-    expect stdout.lines().last() == "2 sheets in 2 editions, with 2 of 2 corrections."
-  })
+  stdout = play(input).stdout
+  expect stdout.lines().last() == "2 sheets in 2 editions, with 2 of 2 corrections."
 }
 
-test "corrections are numbered as they're written, and not by time" with scenarios {
+test "corrections are numbered as they're written, and not by time" {
   input = """
     offices A B C
     10 B submits Skirt 207: the hem allowance is 3 cm
@@ -78,26 +87,20 @@ test "corrections are numbered as they're written, and not by time" with scenari
     2 sheets in 2 editions, with 2 of 2 corrections.
 
     """
-  with_tool(() => {
-    expect run_command("play - {perfect} --timeline off", input: input) == CommandResult { stdout }
-  })
+  expect play(input, "--timeline off") == CommandResult { stdout }
 }
 
-test "a script with no steps issues nothing" with scenarios {
-  with_tool(() => {
-    expect run_command("play -", input: "offices Leeds")
-      == CommandResult { stdout: "0 sheets in 0 editions, with 0 of 0 corrections.\n" }
-  })
+test "a script with no steps issues nothing" {
+  expect errata("play -", "offices Leeds")
+    == CommandResult { stdout: "0 sheets in 0 editions, with 0 of 0 corrections.\n" }
 }
 
-test "a script can't control the terminal" with scenarios {
-  with_tool(() => {
-    stdout = run_command("play -", input: "offices A\n0 A submits a\tb\u{1b}[2J").stdout
-    expect stdout.contains("+ #1 a b\u{fffd}[2J\n") and not stdout.contains("\u{1b}")
-  })
+test "a script can't control the terminal" {
+  stdout = errata("play -", "offices A\n0 A submits a\tb\u{1b}[2J").stdout
+  expect stdout.contains("+ #1 a b\u{fffd}[2J\n") and not stdout.contains("\u{1b}")
 }
 
-test "a bad script exits with 1, and a bad command line with 2" with scenarios {
+test "a bad script exits with 1, and a bad command line with 2" {
   with_tool(() => {
     write_file("binary", [u8(255)])
     expect run_command("play binary")
@@ -112,7 +115,7 @@ test "a bad script exits with 1, and a bad command line with 2" with scenarios {
   })
 }
 
-test "a bad notice is a mistake in the script" with scenarios {
+test "a bad notice is a mistake in the script" {
   (steps, message) = each(
     ("50 A submits hem 3 cm\n49 B withdraws #1", "line 3: no earlier step has that correction"),
     (
@@ -127,13 +130,11 @@ test "a bad notice is a mistake in the script" with scenarios {
     ),
   )
 
-  with_tool(() => {
-    expect run_command("play - {perfect}", input: "offices A B C\n{steps}\n")
-      == CommandResult { exit_code: 1, stderr: "errata: {message}\n" }
-  })
+  expect play("offices A B C\n{steps}\n")
+    == CommandResult { exit_code: 1, stderr: "errata: {message}\n" }
 }
 
-test "a correction that was turned away is waiting once a notice brings it in" with scenarios {
+test "a correction that was turned away is waiting once a notice brings it in" {
   input = """
     offices A B
     0 B crashes
@@ -155,12 +156,10 @@ test "a correction that was turned away is waiting once a notice brings it in" w
     0 sheets in 0 editions, with 0 of 3 corrections.
 
     """
-  with_tool(() => {
-    expect run_command("play - {perfect}", input: input) == CommandResult { stdout }
-  })
+  expect play(input) == CommandResult { stdout }
 }
 
-test "a word that starts with # is refused as an office's name" with scenarios {
+test "a word that starts with # is refused as an office's name" {
   two_down = "0 B crashes\n0 C crashes\n1 A submits Coat 114: cut two collars\n"
   (line, input) = each(
     (1, "offices A B C # the three main ones\n{two_down}"),
@@ -169,20 +168,15 @@ test "a word that starts with # is refused as an office's name" with scenarios {
   )
 
   message = "an office's name can't start with `#`, and a comment needs a line of its own"
-  with_tool(() => {
-    expect run_command("play - {perfect}", input: input)
-      == CommandResult { exit_code: 1, stderr: "errata: line {line}: {message}\n" }
-  })
+  expect play(input) == CommandResult { exit_code: 1, stderr: "errata: line {line}: {message}\n" }
 }
 
-test "a name that's repeated before a # is the mistake that's reported" with scenarios {
-  with_tool(() => {
-    expect run_command("play - {perfect}", input: "offices A A # twice\n")
-      == CommandResult { exit_code: 1, stderr: "errata: line 1: two offices have the same name\n" }
-  })
+test "a name that's repeated before a # is the mistake that's reported" {
+  expect play("offices A A # twice\n")
+    == CommandResult { exit_code: 1, stderr: "errata: line 1: two offices have the same name\n" }
 }
 
-test "a comment on a line of its own adds no office" with scenarios {
+test "a comment on a line of its own adds no office" {
   input = """
     # the three main ones
     offices A B C
@@ -201,12 +195,10 @@ test "a comment on a line of its own adds no office" with scenarios {
     0 sheets in 0 editions, with 0 of 1 correction.
 
     """
-  with_tool(() => {
-    expect run_command("play - {perfect}", input: input) == CommandResult { stdout }
-  })
+  expect play(input) == CommandResult { stdout }
 }
 
-test "a # later in a name, or anywhere in a wording, is ordinary text" with scenarios {
+test "a # later in a name, or anywhere in a wording, is ordinary text" {
   input = "offices Leeds#1 Leeds#2 Lyon\n0 Leeds#2 submits #114 Coat: use a # 14 needle\n"
   stdout = """
     Edition 1: 1 correction
@@ -216,12 +208,10 @@ test "a # later in a name, or anywhere in a wording, is ordinary text" with scen
     1 sheet in 1 edition, with 1 of 1 correction.
 
     """
-  with_tool(() => {
-    expect run_command("play - {perfect} --timeline off", input: input) == CommandResult { stdout }
-  })
+  expect play(input, "--timeline off") == CommandResult { stdout }
 }
 
-test "the seed decides the run" with scenarios {
+test "the seed decides the run" {
   with_tool(() => {
     first = run_command("random --seed 7")
     expect first.exit_code == 0 and first == run_command("random --seed 7")
@@ -230,7 +220,7 @@ test "the seed decides the run" with scenarios {
   })
 }
 
-test "the seed decides what's made up, even on a perfect network" with scenarios {
+test "the seed decides what's made up, even on a perfect network" {
   stdout = """
         29 ms  Lyon submits #1 Robe 101: the seam allowance is 1.5 cm
         31 ms  Lyon issues a sheet with #1
@@ -248,13 +238,11 @@ test "the seed decides what's made up, even on a perfect network" with scenarios
     2 sheets in 2 editions, with 2 of 2 corrections.
 
     """
-  with_tool(() => {
-    expect run_command("random --offices 3 --corrections 2 --crashes 0 {perfect} --seed 2")
-      == CommandResult { stdout }
-  })
+  expect errata("random --offices 3 --corrections 2 --crashes 0 {perfect} --seed 2")
+    == CommandResult { stdout }
 }
 
-test "each option reaches the network" with scenarios {
+test "each option reaches the network" {
   input = "offices A B\n" + List.filled_by(200, n => "{n * 1000} A submits x").join("\n")
   play = "play - --timeline messages"
   with_tool(() => {
@@ -271,17 +259,15 @@ test "each option reaches the network" with scenarios {
   })
 }
 
-test "a sheet names just the offices whose acceptances had arrived" with scenarios {
+test "a sheet names just the offices whose acceptances had arrived" {
   seed = each(1..=10)
   input = "offices A B C D E\n0 D submits x"
-  with_tool(() => {
-    stdout = run_command("play - --timeline messages --loss 40 --seed {seed}", input: input).stdout
-    (before, _) = stdout.cut_text("D issues")
-    names: List<Text> = ["A", "B", "C", "D", "E"]
-    acceptors =
-      names.filter(name => name == "D" or before.contains("{name} to D: round 1 is accepted\n"))
-    expect stdout.contains("accepted by {acceptors.join(", ")}\n")
-  })
+  stdout = errata("play - --timeline messages --loss 40 --seed {seed}", input).stdout
+  (before, _) = stdout.cut_text("D issues")
+  names: List<Text> = ["A", "B", "C", "D", "E"]
+  acceptors =
+    names.filter(name => name == "D" or before.contains("{name} to D: round 1 is accepted\n"))
+  expect stdout.contains("accepted by {acceptors.join(", ")}\n")
 }
 
 type Few = Size where 1 <= it <= 7
@@ -291,30 +277,28 @@ test "the printed chain adds up, and loses no correction that was taken" (
   offices: Few,
   crashes: Few,
   seed: u32,
-) with scenarios {
-  with_tool(() => {
-    result = run_command("random --offices {offices} --crashes {crashes} --seed {seed} --loss 30")
-    expect result.exit_code == 0
+) {
+  result = errata("random --offices {offices} --crashes {crashes} --seed {seed} --loss 30")
+  expect result.exit_code == 0
 
-    var listed = Set<Text>(), editions = 0
-    for paragraph in result.stdout.split_text("\n\n") {
-      if not paragraph.starts_with("Edition") { continue }
-      lines = paragraph.lines()
-      for line in lines[1..] {
-        if line.strip_prefix("  + ") is some(wording) {
-          expect listed.add(wording)
-        } else {
-          expect line.cut_text("accepted by ").1 is some(names)
-            and 2 * Set.of(names.split_text(", ").map(name => "{name}")).size > offices
-        }
+  var listed = Set<Text>(), editions = 0
+  for paragraph in result.stdout.split_text("\n\n") {
+    if not paragraph.starts_with("Edition") { continue }
+    lines = paragraph.lines()
+    for line in lines[1..] {
+      if line.strip_prefix("  + ") is some(wording) {
+        expect listed.add(wording)
+      } else {
+        expect line.cut_text("accepted by ").1 is some(names)
+          and 2 * Set.of(names.split_text(", ").map(name => "{name}")).size > offices
       }
-
-      editions += 1
-      expect lines[0] == "Edition {editions}: {listed.size.with_noun("correction")}"
     }
 
-    expect listed.size + result.stdout.count("(turned away by an office that was down)") == 10
-  })
+    editions += 1
+    expect lines[0] == "Edition {editions}: {listed.size.with_noun("correction")}"
+  }
+
+  expect listed.size + result.stdout.count("(turned away by an office that was down)") == 10
 }
 
 fn number(digits: Str) -> Int { digits.trim_prefix("#").to_int() else panic("not a number") }
@@ -333,42 +317,40 @@ fn expand(runs: Str) -> List<Int> {
 test "the printed chain has just the timeline's sheets, in the words that were submitted" (
   offices: Few,
   seed: u32,
-) with scenarios {
-  with_tool(() => {
-    stdout = run_command("random --offices {offices} --seed {seed} --loss 30 --span 400").stdout
+) {
+  stdout = errata("random --offices {offices} --seed {seed} --loss 30 --span 400").stdout
 
-    // Each sheet's office and time, and its corrections.
-    var in_timeline = List<(Text, List<Int>)>(), in_chain = List<(Text, List<Int>)>()
-    var submitted = List<Text>(), listed = List<Text>()
-    for line in stdout.lines() {
-      words = line.words().list()
-      if line.cut_text(" submits ").1 is some(label) {
-        submitted.push(label)
-      } else if line.cut_text(" issues a sheet with ").1 is some(runs) {
-        in_timeline.push(("{words[2]} at {words[0]}", expand(runs)))
-      }
+  // Each sheet's office and time, and its corrections.
+  var in_timeline = List<(Text, List<Int>)>(), in_chain = List<(Text, List<Int>)>()
+  var submitted = List<Text>(), listed = List<Text>()
+  for line in stdout.lines() {
+    words = line.words().list()
+    if line.cut_text(" submits ").1 is some(label) {
+      submitted.push(label)
+    } else if line.cut_text(" issues a sheet with ").1 is some(runs) {
+      in_timeline.push(("{words[2]} at {words[0]}", expand(runs)))
+    }
+  }
+
+  for paragraph in stdout.split_text("\n\n") {
+    for line in paragraph.lines() {
+      if line.strip_prefix("  + ") is some(label) { listed.push(label) }
     }
 
-    for paragraph in stdout.split_text("\n\n") {
-      for line in paragraph.lines() {
-        if line.strip_prefix("  + ") is some(label) { listed.push(label) }
-      }
-
-      so_far = listed.map(label => number(label.cut(' ').0)).sorted()
-      for line in paragraph.lines() {
-        if line.strip_prefix("  issued by ") is some(note) {
-          in_chain.push((note.cut_text(" ms ").0, so_far))
-        }
+    so_far = listed.map(label => number(label.cut(' ').0)).sorted()
+    for line in paragraph.lines() {
+      if line.strip_prefix("  issued by ") is some(note) {
+        in_chain.push((note.cut_text(" ms ").0, so_far))
       }
     }
+  }
 
-    expect in_chain.sorted() == in_timeline.sorted()
-    expect listed.sorted() == submitted.sorted()
-    expect submitted.size + stdout.count(" turns away ") == 10
-  })
+  expect in_chain.sorted() == in_timeline.sorted()
+  expect listed.sorted() == submitted.sorted()
+  expect submitted.size + stdout.count(" turns away ") == 10
 }
 
-test "the timeline shows events, and messages if they're asked for" with scenarios {
+test "the timeline shows events, and messages if they're asked for" {
   input = """
     offices Leeds Lyon
     0 Leeds submits collar
@@ -392,16 +374,12 @@ test "the timeline shows events, and messages if they're asked for" with scenari
          5 ms  Lyon is down, and turns away #3 cuff
     """
   events = expected.lines().filter(line => not line.contains("round")).join("\n")
-  with_tool(() => {
-    chain = run_command("play - {perfect} --timeline off", input: input).stdout
-    expect run_command("play - {perfect}", input: input).stdout == "{events}\n\n{chain}"
-    expect run_command("play - {perfect} --timeline messages", input: input).stdout
-      == "{expected}\n\n{chain}"
-  })
+  chain = play(input, "--timeline off").stdout
+  expect play(input).stdout == "{events}\n\n{chain}"
+  expect play(input, "--timeline messages").stdout == "{expected}\n\n{chain}"
 }
 
-test "an edition says what it strikes out, and submitting that again doesn't bring it back"
-    with scenarios {
+test "an edition says what it strikes out, and submitting that again doesn't bring it back" {
   input = """
     offices Leeds Lyon Osaka
     0 Leeds submits cut two collars
@@ -444,12 +422,10 @@ test "an edition says what it strikes out, and submitting that again doesn't bri
     5 sheets in 4 editions, with 4 of 4 corrections.
 
     """
-  with_tool(() => {
-    expect run_command("play - {perfect}", input: input) == CommandResult { stdout }
-  })
+  expect play(input) == CommandResult { stdout }
 }
 
-test "a notice brings a correction that was turned away onto its sheet" with scenarios {
+test "a notice brings a correction that was turned away onto its sheet" {
   input = """
     offices A B C
     0 C crashes
@@ -484,13 +460,10 @@ test "a notice brings a correction that was turned away onto its sheet" with sce
     2 sheets in 2 editions, with 3 of 4 corrections.
 
     """
-  with_tool(() => {
-    expect run_command("play - {perfect}", input: input) == CommandResult { stdout }
-  })
+  expect play(input) == CommandResult { stdout }
 }
 
-test "what follows submits is never a notice, and a correction is struck out only once"
-    with scenarios {
+test "what follows submits is never a notice, and a correction is struck out only once" {
   input = """
     offices A B C
     0 A submits hem 3 cm
@@ -521,12 +494,10 @@ test "what follows submits is never a notice, and a correction is struck out onl
     5 sheets in 4 editions, with 4 of 4 corrections.
 
     """
-  with_tool(() => {
-    expect run_command("play - {perfect} --timeline off", input: input) == CommandResult { stdout }
-  })
+  expect play(input, "--timeline off") == CommandResult { stdout }
 }
 
-test "the newest edition's rivals follow it" with scenarios {
+test "the newest edition's rivals follow it" {
   input = """
     offices A B C
     0 A submits hem 3 cm
@@ -557,12 +528,10 @@ test "the newest edition's rivals follow it" with scenarios {
     4 sheets in 3 editions, with 4 of 4 corrections.
 
     """
-  with_tool(() => {
-    expect run_command("play - {perfect} --timeline off", input: input) == CommandResult { stdout }
-  })
+  expect play(input, "--timeline off") == CommandResult { stdout }
 }
 
-test "rivals go by their originals' numbers, and come before what's on no sheet" with scenarios {
+test "rivals go by their originals' numbers, and come before what's on no sheet" {
   input = """
     offices A
     0 A submits hem
@@ -589,12 +558,10 @@ test "rivals go by their originals' numbers, and come before what's on no sheet"
     2 sheets in 2 editions, with 7 of 8 corrections.
 
     """
-  with_tool(() => {
-    expect run_command("play -", input: input).stdout.ends_with(ending)
-  })
+  expect errata("play -", input).stdout.ends_with(ending)
 }
 
-test "the newest edition is printed whole" with scenarios {
+test "the newest edition is printed whole" {
   input = """
     offices Leeds Lyon Osaka
     0 Leeds submits cut two collars
@@ -612,13 +579,10 @@ test "the newest edition is printed whole" with scenarios {
       #2 the hem allowance is 3 cm
 
     """
-  with_tool(() => {
-    expect run_command("play - {perfect} --edition newest", input: input)
-      == CommandResult { stdout }
-  })
+  expect play(input, "--edition newest") == CommandResult { stdout }
 }
 
-test "an older edition is printed whole, with its own rivals last" with scenarios {
+test "an older edition is printed whole, with its own rivals last" {
   input = """
     offices A B C
     0 A submits hem 3 cm
@@ -640,13 +604,10 @@ test "an older edition is printed whole, with its own rivals last" with scenario
       of #1: #3, #4
 
     """
-  with_tool(() => {
-    expect run_command("play - {perfect} --edition 3", input: input) == CommandResult { stdout }
-  })
+  expect play(input, "--edition 3") == CommandResult { stdout }
 }
 
-test "an edition is all that's printed, whatever the timeline, and empty blocks are left out"
-    with scenarios {
+test "an edition is all that's printed, whatever the timeline, and empty blocks are left out" {
   timeline = each("off", "events", "messages")
   (edition, stdout) = each(
     ("1", "Edition 1: 1 correction, 1 in force\n  #1 a\u{fffd}\n"),
@@ -655,13 +616,10 @@ test "an edition is all that's printed, whatever the timeline, and empty blocks 
   )
 
   input = "offices A B\n0 A submits a\u{1b}\n50 B withdraws #1"
-  with_tool(() => {
-    expect run_command("play - {perfect} --timeline {timeline} --edition {edition}", input: input)
-      == CommandResult { stdout }
-  })
+  expect play(input, "--timeline {timeline} --edition {edition}") == CommandResult { stdout }
 }
 
-test "an edition that the run doesn't have exits with 1" with scenarios {
+test "an edition that the run doesn't have exits with 1" {
   command = each(
     "play - --edition 2",
     "play - --edition 99999999999999999999",
@@ -669,22 +627,18 @@ test "an edition that the run doesn't have exits with 1" with scenarios {
     "random --corrections 0 --edition newest",
   )
 
-  with_tool(() => {
-    expect run_command(command, input: "offices A\n0 A submits hem")
-      == CommandResult { exit_code: 1, stderr: "errata: this run has no such edition\n" }
-  })
+  expect errata(command, "offices A\n0 A submits hem")
+    == CommandResult { exit_code: 1, stderr: "errata: this run has no such edition\n" }
 }
 
-test "an edition that's neither newest nor a whole number from 1 is a bad option" with scenarios {
+test "an edition that's neither newest nor a whole number from 1 is a bad option" {
   value = each("", "0", "00", "-1", "+", "++1", "1.5", "#1", "1st", "Newest", "oldest")
-  with_tool(() => {
-    result = run_command("random --edition={value}")
-    expect result.exit_code == 2 and result.stdout.is_empty()
-    expect result.stderr.contains("must be `newest` or a whole number from 1")
-  })
+  result = errata("random --edition={value}")
+  expect result.exit_code == 2 and result.stdout.is_empty()
+  expect result.stderr.contains("must be `newest` or a whole number from 1")
 }
 
-test "the share of notices is from 0 to 100, and 0 by default" with scenarios {
+test "the share of notices is from 0 to 100, and 0 by default" {
   with_tool(() => {
     expect run_command("random --notices 0") == run_command("random")
     stdout = run_command("random --notices 100").stdout
@@ -725,7 +679,7 @@ fn rivals_by_hand(labels: Map<Int, Text>, in_force: [Int]) -> Text {
 test "strikes, rivals and each whole edition follow from the printed differences" (
   offices: Few,
   seed: u32,
-) with scenarios {
+) {
   command = "random --offices {offices} --seed {seed} --corrections 16 --notices 70 --span 900"
   with_tool(() => {
     stdout = run_command("{command} --timeline off").stdout
@@ -769,19 +723,17 @@ fn listing(labels: Map<Int, Text>, numbers: [Int]) -> Text {
   numbers.map(n => "  {labels.get(n) else panic("no such label")}\n").join("")
 }
 
-test "a bad cancel is a mistake in the script" with scenarios {
+test "a bad cancel is a mistake in the script" {
   (steps, message) = each(
     ("0 Leeds submits cut two collars\n1 Leeds cancels #9 please", "expected `cancels #N`"),
     ("10 Leeds submits cut two collars\n9 Leeds cancels #1", "no earlier step has that correction"),
   )
 
-  with_tool(() => {
-    expect run_command("play - {perfect}", input: "offices Leeds Lyon Osaka\n{steps}\n")
-      == CommandResult { exit_code: 1, stderr: "errata: line 3: {message}\n" }
-  })
+  expect play("offices Leeds Lyon Osaka\n{steps}\n")
+    == CommandResult { exit_code: 1, stderr: "errata: line 3: {message}\n" }
 }
 
-test "an office can't cancel what it lacks or has proposed, or while it's down" with scenarios {
+test "an office can't cancel what it lacks or has proposed, or while it's down" {
   input = """
     offices Leeds Lyon Osaka
     0 Leeds submits cut two collars
@@ -812,12 +764,10 @@ test "an office can't cancel what it lacks or has proposed, or while it's down" 
     1 sheet in 1 edition, with 2 of 2 corrections.
 
     """
-  with_tool(() => {
-    expect run_command("play - {perfect}", input: input) == CommandResult { stdout }
-  })
+  expect play(input) == CommandResult { stdout }
 }
 
-test "a cancelled correction can still be submitted again, or elsewhere" with scenarios {
+test "a cancelled correction can still be submitted again, or elsewhere" {
   input = """
     offices Leeds Lyon Osaka
     0 Leeds submits cut two collars
@@ -855,12 +805,10 @@ test "a cancelled correction can still be submitted again, or elsewhere" with sc
     3 sheets in 2 editions, with 3 of 3 corrections.
 
     """
-  with_tool(() => {
-    expect run_command("play - {perfect}", input: input) == CommandResult { stdout }
-  })
+  expect play(input) == CommandResult { stdout }
 }
 
-test "a withdrawal can be cancelled" with scenarios {
+test "a withdrawal can be cancelled" {
   input = """
     offices Leeds Lyon Osaka
     0 Leeds submits cut two collars
@@ -872,13 +820,10 @@ test "a withdrawal can be cancelled" with scenarios {
       #1 cut two collars
 
     """
-  with_tool(() => {
-    expect run_command("play - {perfect} --edition newest", input: input)
-      == CommandResult { stdout }
-  })
+  expect play(input, "--edition newest") == CommandResult { stdout }
 }
 
-test "a cancelled correction goes out with a notice that names it, struck out" with scenarios {
+test "a cancelled correction goes out with a notice that names it, struck out" {
   input = """
     offices A B C
     0 A submits cut two collars
@@ -907,12 +852,10 @@ test "a cancelled correction goes out with a notice that names it, struck out" w
     2 sheets in 2 editions, with 3 of 3 corrections.
 
     """
-  with_tool(() => {
-    expect run_command("play - {perfect}", input: input) == CommandResult { stdout }
-  })
+  expect play(input) == CommandResult { stdout }
 }
 
-test "a cancelled correction gets no sheet, and is listed as cancelled" with scenarios {
+test "a cancelled correction gets no sheet, and is listed as cancelled" {
   input = """
     offices Leeds Lyon Osaka
     0 Leeds submits cut two collars
@@ -935,12 +878,10 @@ test "a cancelled correction gets no sheet, and is listed as cancelled" with sce
     1 sheet in 1 edition, with 1 of 2 corrections.
 
     """
-  with_tool(() => {
-    expect run_command("play - {perfect}", input: input) == CommandResult { stdout }
-  })
+  expect play(input) == CommandResult { stdout }
 }
 
-test "a correction can be cancelled during an outage, and only once" with scenarios {
+test "a correction can be cancelled during an outage, and only once" {
   input = """
     offices Leeds Lyon Osaka
     0 Lyon crashes
@@ -980,12 +921,10 @@ test "a correction can be cancelled during an outage, and only once" with scenar
     2 sheets in 2 editions, with 2 of 3 corrections.
 
     """
-  with_tool(() => {
-    expect run_command("play - {perfect}", input: input) == CommandResult { stdout }
-  })
+  expect play(input) == CommandResult { stdout }
 }
 
-test "a cancelled correction is waiting if an office has it, and never turned away" with scenarios {
+test "a cancelled correction is waiting if an office has it, and never turned away" {
   input = """
     offices Leeds Lyon Osaka Porto
     0 Osaka crashes
@@ -1024,12 +963,10 @@ test "a cancelled correction is waiting if an office has it, and never turned aw
     0 sheets in 0 editions, with 0 of 4 corrections.
 
     """
-  with_tool(() => {
-    expect run_command("play - {perfect}", input: input) == CommandResult { stdout }
-  })
+  expect play(input) == CommandResult { stdout }
 }
 
-test "what only a notice brought in goes when that notice is cancelled" with scenarios {
+test "what only a notice brought in goes when that notice is cancelled" {
   input = """
     offices A B
     0 B crashes
@@ -1058,12 +995,10 @@ test "what only a notice brought in goes when that notice is cancelled" with sce
     0 sheets in 0 editions, with 0 of 4 corrections.
 
     """
-  with_tool(() => {
-    expect run_command("play - {perfect}", input: input) == CommandResult { stdout }
-  })
+  expect play(input) == CommandResult { stdout }
 }
 
-test "a cancelled slip stays off the sheets when its withdrawal is cancelled too" with scenarios {
+test "a cancelled slip stays off the sheets when its withdrawal is cancelled too" {
   input = """
     offices A B C
     0 A submits collar
@@ -1091,13 +1026,10 @@ test "a cancelled slip stays off the sheets when its withdrawal is cancelled too
     1 sheet in 1 edition, with 1 of 3 corrections.
 
     """
-  with_tool(() => {
-    expect run_command("play - {perfect}", input: input) == CommandResult { stdout }
-  })
+  expect play(input) == CommandResult { stdout }
 }
 
-test "a slip that's withdrawn first can still be cancelled, and stays off the sheets"
-    with scenarios {
+test "a slip that's withdrawn first can still be cancelled, and stays off the sheets" {
   input = """
     offices A B C
     0 A submits collar
@@ -1125,12 +1057,10 @@ test "a slip that's withdrawn first can still be cancelled, and stays off the sh
     1 sheet in 1 edition, with 1 of 3 corrections.
 
     """
-  with_tool(() => {
-    expect run_command("play - {perfect}", input: input) == CommandResult { stdout }
-  })
+  expect play(input) == CommandResult { stdout }
 }
 
-test "another office's cancelled notices don't publish a cancelled slip" with scenarios {
+test "another office's cancelled notices don't publish a cancelled slip" {
   input = """
     offices A B C
     0 A submits collar
@@ -1157,13 +1087,10 @@ test "another office's cancelled notices don't publish a cancelled slip" with sc
     2 sheets in 1 edition, with 2 of 5 corrections.
 
     """
-  with_tool(() => {
-    expect run_command("play - {perfect} --timeline off", input: input) == CommandResult { stdout }
-  })
+  expect play(input, "--timeline off") == CommandResult { stdout }
 }
 
-test "a correction is cancelled only once, and cancelling a notice leaves its target's submission"
-    with scenarios {
+test "a correction is cancelled only once, and cancelling a notice leaves its target's submission" {
   input = """
     offices A B C
     0 A submits collar
@@ -1204,12 +1131,10 @@ test "a correction is cancelled only once, and cancelling a notice leaves its ta
     2 sheets in 2 editions, with 4 of 5 corrections.
 
     """
-  with_tool(() => {
-    expect run_command("play - {perfect}", input: input) == CommandResult { stdout }
-  })
+  expect play(input) == CommandResult { stdout }
 }
 
-test "a cancelled correction is waiting if an office still has it through a notice" with scenarios {
+test "a cancelled correction is waiting if an office still has it through a notice" {
   input = """
     offices A B C
     0 B crashes
@@ -1248,22 +1173,17 @@ test "a cancelled correction is waiting if an office still has it through a noti
     0 sheets in 0 editions, with 0 of 6 corrections.
 
     """
-  with_tool(() => {
-    expect run_command("play - {perfect}", input: input) == CommandResult { stdout }
-  })
+  expect play(input) == CommandResult { stdout }
 }
 
-test "a wording with another space in it isn't both in force and struck out" with scenarios {
+test "a wording with another space in it isn't both in force and struck out" {
   space = each("\u{a0}", "\t")
   input = "offices A B C\n0 A submits hem 3 cm\n10 A submits hem 3{space}cm\n20 A withdraws #1\n"
   stdout = "Edition 2: 2 corrections, 0 in force\n\nStruck out\n  #1 hem 3 cm\n"
-  with_tool(() => {
-    expect run_command("play - {perfect} --edition newest", input: input)
-      == CommandResult { stdout }
-  })
+  expect play(input, "--edition newest") == CommandResult { stdout }
 }
 
-test "replacements with the same words are one, which is printed as first written" with scenarios {
+test "replacements with the same words are one, which is printed as first written" {
   lines: List<Text> = [
     "offices A B C",
     "0 A submits hem 3 cm",
@@ -1281,34 +1201,25 @@ test "replacements with the same words are one, which is printed as first writte
       #1 hem 3 cm
 
     """
-  with_tool(() => {
-    expect run_command("play - {perfect} --edition newest", input: lines.join("\r\n") + "\r\n")
-      == CommandResult { stdout }
-  })
+  expect play(lines.join("\r\n") + "\r\n", "--edition newest") == CommandResult { stdout }
 }
 
-test "a step after a line break that isn't a newline doesn't vanish into the line before"
-    with scenarios {
+test "a step after a line break that isn't a newline doesn't vanish into the line before" {
   input = "offices A B C\n0 A submits collar\u{2028}10 A withdraws #1\n"
   stderr = "errata: line 2: this line has a line break in it that isn't a newline\n"
-  with_tool(() => {
-    expect run_command("play - {perfect}", input: input) == CommandResult { exit_code: 1, stderr }
-  })
+  expect play(input) == CommandResult { exit_code: 1, stderr }
 }
 
 test "a number of offices runs if it's from 1 to 100,000, and is otherwise a bad option" (
   drawn: Int,
-) with scenarios {
+) {
   count = each(100_001, 100_000, 1, 0, drawn)
-  with_tool(() => {
-    result = run_command("random --offices={count} --corrections 0 --crashes 0")
-    if 1 <= count <= 100_000 {
-      expect result
-        == CommandResult { stdout: "0 sheets in 0 editions, with 0 of 0 corrections.\n" }
-    } else {
-      expect result.exit_code == 2
-        and result.stdout.is_empty()
-        and result.stderr.contains("--offices")
-    }
-  })
+  result = errata("random --offices={count} --corrections 0 --crashes 0")
+  if 1 <= count <= 100_000 {
+    expect result == CommandResult { stdout: "0 sheets in 0 editions, with 0 of 0 corrections.\n" }
+  } else {
+    expect result.exit_code == 2
+      and result.stdout.is_empty()
+      and result.stderr.contains("--offices")
+  }
 }
