@@ -1,23 +1,24 @@
-// These tests run the real main on a simulated machine.
+// These helpers run the real main on a simulated machine, for the tests here and in command/.
 import server/scenarios { CommandResult, run_command, write_file }
+import ./command/by_hand { number }
 
 with scenarios
 
 // Gives `scene` one machine for all its commands and files.
-fn with_tool(scene: fn()) { scenarios.run(main, autostart: false, scene) }
+pub fn with_tool(scene: fn()) { scenarios.run(main, autostart: false, scene) }
 
 // Runs one command on a machine of its own.
-fn errata(arguments: Str, input: Str = "") -> CommandResult {
+pub fn errata(arguments: Str, input: Str = "") -> CommandResult {
   var ended: CommandResult? = none
   with_tool(() => { ended = run_command(arguments, input: input) })
   ended else panic("the command didn't run")
 }
 
 // Every message takes 1 ms and arrives once, so a run can be worked out by hand.
-const perfect = "--loss 0 --repeats 0 --max-delay 1"
+pub const perfect = "--loss 0 --repeats 0 --max-delay 1"
 
 // Plays a script on that perfect network.
-fn play(input: Str, options: Str = "") -> CommandResult {
+pub fn play(input: Str, options: Str = "") -> CommandResult {
   errata("play - {perfect} {options}", input)
 }
 
@@ -268,86 +269,6 @@ test "a sheet names just the offices whose acceptances had arrived" {
   acceptors =
     names.filter(name => name == "D" or before.contains("{name} to D: round 1 is accepted\n"))
   expect stdout.contains("accepted by {acceptors.join(", ")}\n")
-}
-
-type Few = Size where 1 <= it <= 7
-
-// Reads the chain back as support staff would, by adding up its differences.
-test "the printed chain adds up, and loses no correction that was taken" (
-  offices: Few,
-  crashes: Few,
-  seed: u32,
-) {
-  result = errata("random --offices {offices} --crashes {crashes} --seed {seed} --loss 30")
-  expect result.exit_code == 0
-
-  var listed = Set<Text>(), editions = 0
-  for paragraph in result.stdout.split_text("\n\n") {
-    if not paragraph.starts_with("Edition") { continue }
-    lines = paragraph.lines()
-    for line in lines[1..] {
-      if line.strip_prefix("  + ") is some(wording) {
-        expect listed.add(wording)
-      } else {
-        expect line.cut_text("accepted by ").1 is some(names)
-          and 2 * Set.of(names.split_text(", ").map(name => "{name}")).size > offices
-      }
-    }
-
-    editions += 1
-    expect lines[0] == "Edition {editions}: {listed.size.with_noun("correction")}"
-  }
-
-  expect listed.size + result.stdout.count("(turned away by an office that was down)") == 10
-}
-
-fn number(digits: Str) -> Int { digits.trim_prefix("#").to_int() else panic("not a number") }
-
-// Reads numbers that are written as "#1-4 #7".
-fn expand(runs: Str) -> List<Int> {
-  var numbers = List<Int>()
-  for run in runs.words() {
-    (first, last) = run.cut('-')
-    for n in number(first)..=number(last else first) { numbers.push(n) }
-  }
-
-  numbers
-}
-
-test "the printed chain has just the timeline's sheets, in the words that were submitted" (
-  offices: Few,
-  seed: u32,
-) {
-  stdout = errata("random --offices {offices} --seed {seed} --loss 30 --span 400").stdout
-
-  // Each sheet's office and time, and its corrections.
-  var in_timeline = List<(Text, List<Int>)>(), in_chain = List<(Text, List<Int>)>()
-  var submitted = List<Text>(), listed = List<Text>()
-  for line in stdout.lines() {
-    words = line.words().list()
-    if line.cut_text(" submits ").1 is some(label) {
-      submitted.push(label)
-    } else if line.cut_text(" issues a sheet with ").1 is some(runs) {
-      in_timeline.push(("{words[2]} at {words[0]}", expand(runs)))
-    }
-  }
-
-  for paragraph in stdout.split_text("\n\n") {
-    for line in paragraph.lines() {
-      if line.strip_prefix("  + ") is some(label) { listed.push(label) }
-    }
-
-    so_far = listed.map(label => number(label.cut(' ').0)).sorted()
-    for line in paragraph.lines() {
-      if line.strip_prefix("  issued by ") is some(note) {
-        in_chain.push((note.cut_text(" ms ").0, so_far))
-      }
-    }
-  }
-
-  expect in_chain.sorted() == in_timeline.sorted()
-  expect listed.sorted() == submitted.sorted()
-  expect submitted.size + stdout.count(" turns away ") == 10
 }
 
 test "the timeline shows events, and messages if they're asked for" {
@@ -647,80 +568,6 @@ test "the share of notices is from 0 to 100, and 0 by default" {
       expect run_command("random --notices {share}").exit_code == 2
     }
   })
-}
-
-// Reads the number that a label names, as in "#4 (replaces #2) …".
-fn named_in(label: Str) -> Int? {
-  [_, "(withdraws" | "(replaces", named, ..] = label.words().list() else return none
-  number(named.trim_suffix(")"))
-}
-
-// Works out a sheet's rivals from its labels, by following each replacement back.
-fn rivals_by_hand(labels: Map<Int, Text>, in_force: [Int]) -> Text {
-  var groups = Map<Int, List<Text>>()
-  for n in in_force {
-    var original = n
-    while named_in(labels.get(original) else panic("a notice is alone")) is some(named) {
-      original = named
-    }
-
-    if original != n { groups.get_or_insert(original, []).push("#{n}") }
-  }
-
-  var lines = ""
-  for (original, rivals) in groups.map((n, group) => (n, group)).sorted() {
-    if rivals.size > 1 { lines.add("  of #{original}: {rivals.join(", ")}\n") }
-  }
-
-  if lines.is_empty() { "" } else { "\nRival replacements\n{lines}" }
-}
-
-// Adds up the chain's + lines as support staff would, and applies the ticket's rules to them.
-test "strikes, rivals and each whole edition follow from the printed differences" (
-  offices: Few,
-  seed: u32,
-) {
-  command = "random --offices {offices} --seed {seed} --corrections 16 --notices 70 --span 900"
-  with_tool(() => {
-    stdout = run_command("{command} --timeline off").stdout
-    var labels = Map<Int, Text>(), struck_before = List<Int>(), editions = 0, rivals = ""
-    for paragraph in stdout.split_text("\n\n") {
-      if not paragraph.starts_with("Edition") { continue }
-      editions += 1
-      var strikes = ""
-      for line in paragraph.lines() {
-        if line.strip_prefix("  + ") is some(label) { labels[number(label.cut(' ').0)] = label }
-        if line.strip_prefix("  strikes out ") is some(label) { strikes.add("  {label}\n") }
-      }
-
-      named = Set.of(labels.values().filter_map(named_in))
-      expect named.all(n => labels.has(n))
-
-      struck = named.keys().sorted()
-      expect strikes == listing(labels, struck.filter(n => not struck_before.has(n)))
-      struck_before = struck
-
-      in_force = labels
-        .filter((n, label) => not named.has(n) and not label.contains("(withdraws"))
-        .keys()
-        .sorted()
-      rivals = rivals_by_hand(labels, in_force)
-      var whole = "{paragraph.lines()[0]}, {in_force.size} in force\n{listing(labels, in_force)}"
-      if not struck.is_empty() { whole.add("\nStruck out\n{listing(labels, struck)}") }
-      expect run_command("{command} --edition {editions}")
-        == CommandResult { stdout: whole + rivals }
-    }
-
-    expect if rivals.is_empty() {
-      not stdout.contains("Rival")
-    } else {
-      stdout.contains("{rivals}\n")
-    }
-  })
-}
-
-fn listing(labels: Map<Int, Text>, numbers: [Int]) -> Text {
-  numbers.map(n => "  {labels.get(n) else panic("no such label")}\n").join("")
 }
 
 test "a bad cancel is a mistake in the script" {
