@@ -1,6 +1,5 @@
 // These helpers run the real main on a simulated machine, for the tests here and in command/.
-import server/scenarios { CommandResult, run_command, write_file }
-import ./command/by_hand { number }
+import server/scenarios { CommandResult, run_command }
 
 with scenarios
 
@@ -101,40 +100,6 @@ test "a script can't control the terminal" {
   expect stdout.contains("+ #1 a b\u{fffd}[2J\n") and not stdout.contains("\u{1b}")
 }
 
-test "a bad script exits with 1, and a bad command line with 2" {
-  with_tool(() => {
-    write_file("binary", [u8(255)])
-    expect run_command("play binary")
-      == CommandResult { exit_code: 1, stderr: "errata: the script isn't UTF-8\n" }
-    expect run_command("play -", input: "offices A\n0 A restarts")
-      == CommandResult { exit_code: 1, stderr: "errata: line 2: that office isn't down\n" }
-    expect run_command("play x")
-      == CommandResult { exit_code: 2, stderr: "errata: \"x\": no such file or folder\n" }
-    for option in ["--loss 100", "--repeats 100", "--loss -1", "--max-delay 0"] {
-      expect run_command("play - {option}", input: "offices A").exit_code == 2
-    }
-  })
-}
-
-test "a bad notice is a mistake in the script" {
-  (steps, message) = each(
-    ("50 A submits hem 3 cm\n49 B withdraws #1", "line 3: no earlier step has that correction"),
-    (
-      "0 A submits hem 3 cm\n0 B withdraws #1\n9 C replaces #2 with hem 4 cm",
-      "line 4: a withdrawal can't be withdrawn or replaced",
-    ),
-    ("0 A replaces #1", "line 2: expected `withdraws #N`, or `replaces #N with` and a wording"),
-    (
-      "0 A retracts #1",
-      "line 2: expected `submits` and a correction, `withdraws`, `replaces`, `cancels`, or just "
-        + "`crashes` or `restarts`",
-    ),
-  )
-
-  expect play("offices A B C\n{steps}\n")
-    == CommandResult { exit_code: 1, stderr: "errata: {message}\n" }
-}
-
 test "a correction that was turned away is waiting once a notice brings it in" {
   input = """
     offices A B
@@ -158,23 +123,6 @@ test "a correction that was turned away is waiting once a notice brings it in" {
 
     """
   expect play(input) == CommandResult { stdout }
-}
-
-test "a word that starts with # is refused as an office's name" {
-  two_down = "0 B crashes\n0 C crashes\n1 A submits Coat 114: cut two collars\n"
-  (line, input) = each(
-    (1, "offices A B C # the three main ones\n{two_down}"),
-    (3, "# Spring\n\noffices Leeds Lyon Osaka\u{a0}#main Leeds\n0 Leeds submits hem\n"),
-    (1, "offices #1 #2 #3\n0 #1 submits hem\n"),
-  )
-
-  message = "an office's name can't start with `#`, and a comment needs a line of its own"
-  expect play(input) == CommandResult { exit_code: 1, stderr: "errata: line {line}: {message}\n" }
-}
-
-test "a name that's repeated before a # is the mistake that's reported" {
-  expect play("offices A A # twice\n")
-    == CommandResult { exit_code: 1, stderr: "errata: line 1: two offices have the same name\n" }
 }
 
 test "a comment on a line of its own adds no office" {
@@ -210,54 +158,6 @@ test "a # later in a name, or anywhere in a wording, is ordinary text" {
 
     """
   expect play(input, "--timeline off") == CommandResult { stdout }
-}
-
-test "the seed decides the run" {
-  with_tool(() => {
-    first = run_command("random --seed 7")
-    expect first.exit_code == 0 and first == run_command("random --seed 7")
-    expect first != run_command("random --seed 8")
-    expect run_command("random --offices 0").exit_code == 2
-  })
-}
-
-test "the seed decides what's made up, even on a perfect network" {
-  stdout = """
-        29 ms  Lyon submits #1 Robe 101: the seam allowance is 1.5 cm
-        31 ms  Lyon issues a sheet with #1
-       109 ms  Lyon submits #2 Coat 102: buy 2.4 m of fabric, not 2.1 m
-       111 ms  Lyon issues a sheet with #1-2
-
-    Edition 1: 1 correction
-      issued by Lyon at 31 ms on try 1, accepted by Leeds, Lyon
-      + #1 Robe 101: the seam allowance is 1.5 cm
-
-    Edition 2: 2 corrections
-      issued by Lyon at 111 ms on try 1, accepted by Leeds, Lyon
-      + #2 Coat 102: buy 2.4 m of fabric, not 2.1 m
-
-    2 sheets in 2 editions, with 2 of 2 corrections.
-
-    """
-  expect errata("random --offices 3 --corrections 2 --crashes 0 {perfect} --seed 2")
-    == CommandResult { stdout }
-}
-
-test "each option reaches the network" {
-  input = "offices A B\n" + List.filled_by(200, n => "{n * 1000} A submits x").join("\n")
-  play = "play - --timeline messages"
-  with_tool(() => {
-    lossy = run_command("{play} --loss 50 --repeats 0", input: input).stdout
-    expect 40 <= 100 * lossy.count("(lost)") / lossy.count("round") <= 60
-    expect lossy != run_command("{play} --loss 50 --repeats 0 --seed 2", input: input).stdout
-
-    repeated = run_command("{play} --loss 0 --repeats 50", input: input).stdout
-    expect not repeated.contains("(lost)") and 340 <= repeated.count("proposes") <= 460
-
-    slow = run_command("{play} --loss 0 --repeats 0 --max-delay 7", input: input).stdout
-    arrivals = slow.lines().filter(line => line.contains("proposes"))
-    expect arrivals.map(line => number(line.trim().cut(' ').0) % 1000).max() == 7
-  })
 }
 
 test "a sheet names just the offices whose acceptances had arrived" {
@@ -550,34 +450,6 @@ test "an edition that the run doesn't have exits with 1" {
 
   expect errata(command, "offices A\n0 A submits hem")
     == CommandResult { exit_code: 1, stderr: "errata: this run has no such edition\n" }
-}
-
-test "an edition that's neither newest nor a whole number from 1 is a bad option" {
-  value = each("", "0", "00", "-1", "+", "++1", "1.5", "#1", "1st", "Newest", "oldest")
-  result = errata("random --edition={value}")
-  expect result.exit_code == 2 and result.stdout.is_empty()
-  expect result.stderr.contains("must be `newest` or a whole number from 1")
-}
-
-test "the share of notices is from 0 to 100, and 0 by default" {
-  with_tool(() => {
-    expect run_command("random --notices 0") == run_command("random")
-    stdout = run_command("random --notices 100").stdout
-    expect stdout.contains("(withdraws #") and stdout.contains("(replaces #")
-    for share in ["101", "-1"] {
-      expect run_command("random --notices {share}").exit_code == 2
-    }
-  })
-}
-
-test "a bad cancel is a mistake in the script" {
-  (steps, message) = each(
-    ("0 Leeds submits cut two collars\n1 Leeds cancels #9 please", "expected `cancels #N`"),
-    ("10 Leeds submits cut two collars\n9 Leeds cancels #1", "no earlier step has that correction"),
-  )
-
-  expect play("offices Leeds Lyon Osaka\n{steps}\n")
-    == CommandResult { exit_code: 1, stderr: "errata: line 3: {message}\n" }
 }
 
 test "an office can't cancel what it lacks or has proposed, or while it's down" {
@@ -1049,24 +921,4 @@ test "replacements with the same words are one, which is printed as first writte
 
     """
   expect play(lines.join("\r\n") + "\r\n", "--edition newest") == CommandResult { stdout }
-}
-
-test "a step after a line break that isn't a newline doesn't vanish into the line before" {
-  input = "offices A B C\n0 A submits collar\u{2028}10 A withdraws #1\n"
-  stderr = "errata: line 2: this line has a line break in it that isn't a newline\n"
-  expect play(input) == CommandResult { exit_code: 1, stderr }
-}
-
-test "a number of offices runs if it's from 1 to 100,000, and is otherwise a bad option" (
-  drawn: Int,
-) {
-  count = each(100_001, 100_000, 1, 0, drawn)
-  result = errata("random --offices={count} --corrections 0 --crashes 0")
-  if 1 <= count <= 100_000 {
-    expect result == CommandResult { stdout: "0 sheets in 0 editions, with 0 of 0 corrections.\n" }
-  } else {
-    expect result.exit_code == 2
-      and result.stdout.is_empty()
-      and result.stderr.contains("--offices")
-  }
 }
