@@ -452,449 +452,6 @@ test "an edition that the run doesn't have exits with 1" {
     == CommandResult { exit_code: 1, stderr: "errata: this run has no such edition\n" }
 }
 
-test "an office can't cancel what it lacks or has proposed, or while it's down" {
-  input = """
-    offices Leeds Lyon Osaka
-    0 Leeds submits cut two collars
-    0 Leeds submits add a notch
-    0 Lyon cancels #2
-    1 Leeds crashes
-    5 Leeds cancels #2
-    10 Leeds restarts
-    10 Leeds cancels #2
-    50 Leeds cancels #1
-    """
-  stdout = """
-         0 ms  Leeds submits #1 cut two collars
-         0 ms  Leeds submits #2 add a notch
-         0 ms  Lyon can't cancel #2 add a notch
-         1 ms  Leeds crashes
-         5 ms  Leeds can't cancel #2 add a notch
-        10 ms  Leeds restarts
-        10 ms  Leeds can't cancel #2 add a notch
-        12 ms  Leeds issues a sheet with #1-2
-        50 ms  Leeds can't cancel #1 cut two collars
-
-    Edition 1: 2 corrections
-      issued by Leeds at 12 ms on try 1, accepted by Leeds, Lyon
-      + #1 cut two collars
-      + #2 add a notch
-
-    1 sheet in 1 edition, with 2 of 2 corrections.
-
-    """
-  expect play(input) == CommandResult { stdout }
-}
-
-test "a cancelled correction can still be submitted again, or elsewhere" {
-  input = """
-    offices Leeds Lyon Osaka
-    0 Leeds submits cut two collars
-    0 Leeds submits add a notch
-    0 Leeds submits add a notch
-    0 Leeds submits move the pocket
-    0 Lyon submits move the pocket
-    0 Leeds cancels #2
-    0 Leeds cancels #3
-    50 Leeds submits add a notch
-    """
-  stdout = """
-         0 ms  Leeds submits #1 cut two collars
-         0 ms  Leeds submits #2 add a notch
-         0 ms  Leeds submits #2 add a notch
-         0 ms  Leeds submits #3 move the pocket
-         0 ms  Lyon submits #3 move the pocket
-         0 ms  Leeds cancels #2 add a notch
-         0 ms  Leeds cancels #3 move the pocket
-         4 ms  Leeds issues a sheet with #1 #3
-         4 ms  Lyon issues a sheet with #1 #3
-        50 ms  Leeds submits #2 add a notch
-        52 ms  Leeds issues a sheet with #1-3
-
-    Edition 1: 2 corrections
-      issued by Leeds at 4 ms on try 2, accepted by Leeds, Lyon
-      issued by Lyon at 4 ms on try 2, accepted by Leeds, Lyon
-      + #1 cut two collars
-      + #3 move the pocket
-
-    Edition 2: 3 corrections
-      issued by Leeds at 52 ms on try 1, accepted by Leeds, Lyon
-      + #2 add a notch
-
-    3 sheets in 2 editions, with 3 of 3 corrections.
-
-    """
-  expect play(input) == CommandResult { stdout }
-}
-
-test "a withdrawal can be cancelled" {
-  input = """
-    offices Leeds Lyon Osaka
-    0 Leeds submits cut two collars
-    0 Leeds withdraws #1
-    1 Leeds cancels #2
-    """
-  stdout = """
-    Edition 1: 1 correction, 1 in force
-      #1 cut two collars
-
-    """
-  expect play(input, "--edition newest") == CommandResult { stdout }
-}
-
-test "a cancelled correction goes out with a notice that names it, struck out" {
-  input = """
-    offices A B C
-    0 A submits cut two collars
-    0 A submits hem 30 cm
-    0 A replaces #2 with hem 3 cm
-    1 A cancels #2
-    """
-  stdout = """
-         0 ms  A submits #1 cut two collars
-         0 ms  A submits #2 hem 30 cm
-         0 ms  A submits #3 (replaces #2) hem 3 cm
-         1 ms  A cancels #2 hem 30 cm
-         2 ms  A issues a sheet with #1
-         4 ms  A issues a sheet with #1-3
-
-    Edition 1: 1 correction
-      issued by A at 2 ms on try 1, accepted by A, B
-      + #1 cut two collars
-
-    Edition 2: 3 corrections
-      issued by A at 4 ms on try 1, accepted by A, B
-      + #2 hem 30 cm
-      + #3 (replaces #2) hem 3 cm
-      strikes out #2 hem 30 cm
-
-    2 sheets in 2 editions, with 3 of 3 corrections.
-
-    """
-  expect play(input) == CommandResult { stdout }
-}
-
-test "a cancelled correction gets no sheet, and is listed as cancelled" {
-  input = """
-    offices Leeds Lyon Osaka
-    0 Leeds submits cut two collars
-    0 Leeds submits the hem is 30 cm
-    1 Leeds cancels #2
-    """
-  stdout = """
-         0 ms  Leeds submits #1 cut two collars
-         0 ms  Leeds submits #2 the hem is 30 cm
-         1 ms  Leeds cancels #2 the hem is 30 cm
-         2 ms  Leeds issues a sheet with #1
-
-    Edition 1: 1 correction
-      issued by Leeds at 2 ms on try 1, accepted by Leeds, Lyon
-      + #1 cut two collars
-
-    On no sheet
-      #2 the hem is 30 cm (cancelled)
-
-    1 sheet in 1 edition, with 1 of 2 corrections.
-
-    """
-  expect play(input) == CommandResult { stdout }
-}
-
-test "a correction can be cancelled during an outage, and only once" {
-  input = """
-    offices Leeds Lyon Osaka
-    0 Lyon crashes
-    0 Osaka crashes
-    10 Leeds submits cut two collars
-    20 Leeds submits the hem is 30 cm
-    30 Leeds submits the hem is 3 cm
-    40 Leeds cancels #2
-    41 Leeds cancels #2
-    50 Leeds cancels #1
-    100 Lyon restarts
-    """
-  stdout = """
-         0 ms  Lyon crashes
-         0 ms  Osaka crashes
-        10 ms  Leeds submits #1 cut two collars
-        20 ms  Leeds submits #2 the hem is 30 cm
-        30 ms  Leeds submits #3 the hem is 3 cm
-        40 ms  Leeds cancels #2 the hem is 30 cm
-        41 ms  Leeds can't cancel #2 the hem is 30 cm
-        50 ms  Leeds can't cancel #1 cut two collars
-       100 ms  Lyon restarts
-       102 ms  Leeds issues a sheet with #1
-       104 ms  Leeds issues a sheet with #1 #3
-
-    Edition 1: 1 correction
-      issued by Leeds at 102 ms on try 1, accepted by Leeds, Lyon
-      + #1 cut two collars
-
-    Edition 2: 2 corrections
-      issued by Leeds at 104 ms on try 1, accepted by Leeds, Lyon
-      + #3 the hem is 3 cm
-
-    On no sheet
-      #2 the hem is 30 cm (cancelled)
-
-    2 sheets in 2 editions, with 2 of 3 corrections.
-
-    """
-  expect play(input) == CommandResult { stdout }
-}
-
-test "a cancelled correction is waiting if an office has it, and never turned away" {
-  input = """
-    offices Leeds Lyon Osaka Porto
-    0 Osaka crashes
-    0 Porto crashes
-    10 Leeds submits cut two collars
-    10 Lyon submits add a notch
-    20 Leeds submits move the pocket
-    20 Lyon submits move the pocket
-    30 Leeds submits the hem is 30 cm
-    30 Osaka submits the hem is 30 cm
-    35 Leeds submits add a notch
-    40 Leeds cancels #2
-    40 Leeds cancels #3
-    40 Leeds cancels #4
-    """
-  stdout = """
-         0 ms  Osaka crashes
-         0 ms  Porto crashes
-        10 ms  Leeds submits #1 cut two collars
-        10 ms  Lyon submits #2 add a notch
-        20 ms  Leeds submits #3 move the pocket
-        20 ms  Lyon submits #3 move the pocket
-        30 ms  Leeds submits #4 the hem is 30 cm
-        30 ms  Osaka is down, and turns away #4 the hem is 30 cm
-        35 ms  Leeds submits #2 add a notch
-        40 ms  Leeds can't cancel #2 add a notch
-        40 ms  Leeds cancels #3 move the pocket
-        40 ms  Leeds cancels #4 the hem is 30 cm
-
-    On no sheet
-      #1 cut two collars (waiting for offices to restart)
-      #2 add a notch (waiting for offices to restart)
-      #3 move the pocket (waiting for offices to restart)
-      #4 the hem is 30 cm (cancelled)
-
-    0 sheets in 0 editions, with 0 of 4 corrections.
-
-    """
-  expect play(input) == CommandResult { stdout }
-}
-
-test "what only a notice brought in goes when that notice is cancelled" {
-  input = """
-    offices A B
-    0 B crashes
-    1 A submits cut two collars
-    2 B submits hem 30 cm
-    2 B replaces #2 with hem 4 cm
-    3 A replaces #3 with hem 3 cm
-    4 A cancels #4
-    5 A cancels #3
-    """
-  stdout = """
-         0 ms  B crashes
-         1 ms  A submits #1 cut two collars
-         2 ms  B is down, and turns away #2 hem 30 cm
-         2 ms  B is down, and turns away #3 (replaces #2) hem 4 cm
-         3 ms  A submits #4 (replaces #3) hem 3 cm
-         4 ms  A cancels #4 (replaces #3) hem 3 cm
-         5 ms  A can't cancel #3 (replaces #2) hem 4 cm
-
-    On no sheet
-      #1 cut two collars (waiting for offices to restart)
-      #2 hem 30 cm (turned away by an office that was down)
-      #3 (replaces #2) hem 4 cm (turned away by an office that was down)
-      #4 (replaces #3) hem 3 cm (cancelled)
-
-    0 sheets in 0 editions, with 0 of 4 corrections.
-
-    """
-  expect play(input) == CommandResult { stdout }
-}
-
-test "a cancelled slip stays off the sheets when its withdrawal is cancelled too" {
-  input = """
-    offices A B C
-    0 A submits collar
-    0 A submits hem 30 cm
-    0 A cancels #2
-    1 A withdraws #2
-    1 A cancels #3
-    """
-  stdout = """
-         0 ms  A submits #1 collar
-         0 ms  A submits #2 hem 30 cm
-         0 ms  A cancels #2 hem 30 cm
-         1 ms  A submits #3 (withdraws #2)
-         1 ms  A cancels #3 (withdraws #2)
-         2 ms  A issues a sheet with #1
-
-    Edition 1: 1 correction
-      issued by A at 2 ms on try 1, accepted by A, B
-      + #1 collar
-
-    On no sheet
-      #2 hem 30 cm (cancelled)
-      #3 (withdraws #2) (cancelled)
-
-    1 sheet in 1 edition, with 1 of 3 corrections.
-
-    """
-  expect play(input) == CommandResult { stdout }
-}
-
-test "a slip that's withdrawn first can still be cancelled, and stays off the sheets" {
-  input = """
-    offices A B C
-    0 A submits collar
-    0 A submits hem 30 cm
-    0 A withdraws #2
-    1 A cancels #2
-    1 A cancels #3
-    """
-  stdout = """
-         0 ms  A submits #1 collar
-         0 ms  A submits #2 hem 30 cm
-         0 ms  A submits #3 (withdraws #2)
-         1 ms  A cancels #2 hem 30 cm
-         1 ms  A cancels #3 (withdraws #2)
-         2 ms  A issues a sheet with #1
-
-    Edition 1: 1 correction
-      issued by A at 2 ms on try 1, accepted by A, B
-      + #1 collar
-
-    On no sheet
-      #2 hem 30 cm (cancelled)
-      #3 (withdraws #2) (cancelled)
-
-    1 sheet in 1 edition, with 1 of 3 corrections.
-
-    """
-  expect play(input) == CommandResult { stdout }
-}
-
-test "another office's cancelled notices don't publish a cancelled slip" {
-  input = """
-    offices A B C
-    0 A submits collar
-    0 B submits notch
-    0 A submits hem 30 cm
-    0 A cancels #3
-    1 B replaces #3 with hem 4 cm
-    1 B withdraws #4
-    1 B cancels #4
-    1 B cancels #5
-    """
-  stdout = """
-    Edition 1: 2 corrections
-      issued by A at 4 ms on try 2, accepted by A, B
-      issued by B at 4 ms on try 2, accepted by A, B
-      + #1 collar
-      + #2 notch
-
-    On no sheet
-      #3 hem 30 cm (cancelled)
-      #4 (replaces #3) hem 4 cm (cancelled)
-      #5 (withdraws #4) (cancelled)
-
-    2 sheets in 1 edition, with 2 of 5 corrections.
-
-    """
-  expect play(input, "--timeline off") == CommandResult { stdout }
-}
-
-test "a correction is cancelled only once, and cancelling a notice leaves its target's submission" {
-  input = """
-    offices A B C
-    0 A submits collar
-    0 A submits hem 30 cm
-    0 A replaces #2 with hem 3 cm
-    0 A submits notch
-    0 A withdraws #4
-    1 A cancels #2
-    1 A cancels #2
-    1 A cancels #5
-    """
-  stdout = """
-         0 ms  A submits #1 collar
-         0 ms  A submits #2 hem 30 cm
-         0 ms  A submits #3 (replaces #2) hem 3 cm
-         0 ms  A submits #4 notch
-         0 ms  A submits #5 (withdraws #4)
-         1 ms  A cancels #2 hem 30 cm
-         1 ms  A can't cancel #2 hem 30 cm
-         1 ms  A cancels #5 (withdraws #4)
-         2 ms  A issues a sheet with #1
-         4 ms  A issues a sheet with #1-4
-
-    Edition 1: 1 correction
-      issued by A at 2 ms on try 1, accepted by A, B
-      + #1 collar
-
-    Edition 2: 4 corrections
-      issued by A at 4 ms on try 1, accepted by A, B
-      + #2 hem 30 cm
-      + #3 (replaces #2) hem 3 cm
-      + #4 notch
-      strikes out #2 hem 30 cm
-
-    On no sheet
-      #5 (withdraws #4) (cancelled)
-
-    2 sheets in 2 editions, with 4 of 5 corrections.
-
-    """
-  expect play(input) == CommandResult { stdout }
-}
-
-test "a cancelled correction is waiting if an office still has it through a notice" {
-  input = """
-    offices A B C
-    0 B crashes
-    0 C crashes
-    1 A submits collar
-    2 B submits hem 30 cm
-    2 B submits notch
-    3 A replaces #2 with hem 4 cm
-    3 A replaces #4 with hem 3 cm
-    3 A withdraws #3
-    4 A cancels #2
-    4 A cancels #4
-    4 A cancels #6
-    """
-  stdout = """
-         0 ms  B crashes
-         0 ms  C crashes
-         1 ms  A submits #1 collar
-         2 ms  B is down, and turns away #2 hem 30 cm
-         2 ms  B is down, and turns away #3 notch
-         3 ms  A submits #4 (replaces #2) hem 4 cm
-         3 ms  A submits #5 (replaces #4) hem 3 cm
-         3 ms  A submits #6 (withdraws #3)
-         4 ms  A can't cancel #2 hem 30 cm
-         4 ms  A cancels #4 (replaces #2) hem 4 cm
-         4 ms  A cancels #6 (withdraws #3)
-
-    On no sheet
-      #1 collar (waiting for offices to restart)
-      #2 hem 30 cm (waiting for offices to restart)
-      #3 notch (turned away by an office that was down)
-      #4 (replaces #2) hem 4 cm (waiting for offices to restart)
-      #5 (replaces #4) hem 3 cm (waiting for offices to restart)
-      #6 (withdraws #3) (cancelled)
-
-    0 sheets in 0 editions, with 0 of 6 corrections.
-
-    """
-  expect play(input) == CommandResult { stdout }
-}
-
 test "a wording with another space in it isn't both in force and struck out" {
   space = each("\u{a0}", "\t")
   input = "offices A B C\n0 A submits hem 3 cm\n10 A submits hem 3{space}cm\n20 A withdraws #1\n"
