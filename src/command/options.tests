@@ -1,6 +1,6 @@
 // What the options do, and then the values that they refuse.
 import server/scenarios { CommandResult, run_command }
-import ../main { errata, perfect, play, with_tool }
+import ../main { errata, perfect, with_tool }
 import ./by_hand { number }
 
 with scenarios
@@ -10,7 +10,6 @@ test "the seed decides the run" {
     first = run_command("random --seed 7")
     expect first.exit_code == 0 and first == run_command("random --seed 7")
     expect first != run_command("random --seed 8")
-    expect run_command("random --offices 0").exit_code == 2
   })
 }
 
@@ -53,14 +52,11 @@ test "each option reaches the network" {
   })
 }
 
-test "the share of notices is from 0 to 100, and 0 by default" {
+test "the share of notices is 0 by default, and at 100 there are both kinds" {
   with_tool(() => {
     expect run_command("random --notices 0") == run_command("random")
     stdout = run_command("random --notices 100").stdout
     expect stdout.contains("(withdraws #") and stdout.contains("(replaces #")
-    for share in ["101", "-1"] {
-      expect run_command("random --notices {share}").exit_code == 2
-    }
   })
 }
 
@@ -78,9 +74,18 @@ test "a number of offices runs if it's from 1 to 100,000, and is otherwise a bad
   }
 }
 
-test "a loss, a share of repeats or a delay that's out of range is a bad option" {
-  option = each("--loss 100", "--repeats 100", "--loss -1", "--max-delay 0")
-  expect errata("play - {option}", "offices A").exit_code == 2
+test "a number that's out of its range is a bad option" {
+  command = each(
+    "play - --loss 100",
+    "play - --loss -1",
+    "play - --repeats 100",
+    "play - --max-delay 0",
+    "random --offices 0",
+    "random --notices 101",
+    "random --notices -1",
+  )
+
+  expect errata(command, "offices A").exit_code == 2
 }
 
 test "an edition that's neither newest nor a whole number from 1 is a bad option" {
