@@ -260,3 +260,41 @@ test "a cancelled correction is waiting if an office still has it through a noti
     """
   expect play(input) == CommandResult { stdout }
 }
+
+test "a cancelled notice's target that the office already holds goes out on its next sheet" {
+  input = """
+    offices A B C
+    0 A submits collar
+    1 C submits hem 30 cm
+    1 C crashes
+    1 A withdraws #2
+    2 A cancels #3
+    50 A submits notch
+    """
+  stdout = """
+         0 ms  A submits #1 collar
+         1 ms  C submits #2 hem 30 cm
+         1 ms  C crashes
+         1 ms  A submits #3 (withdraws #2)
+         2 ms  A cancels #3 (withdraws #2)
+         2 ms  A issues a sheet with #1
+        50 ms  A submits #4 notch
+        52 ms  A issues a sheet with #1-2 #4
+
+    Edition 1: 1 correction
+      issued by A at 2 ms on try 1, accepted by A, B
+      + #1 collar
+
+    Edition 2: 3 corrections
+      issued by A at 52 ms on try 1, accepted by A, B
+      + #2 hem 30 cm
+      + #4 notch
+
+    On no sheet
+      #3 (withdraws #2) (cancelled)
+
+    2 sheets in 2 editions, with 3 of 4 corrections.
+
+    """
+  expect play(input) == CommandResult { stdout }
+}

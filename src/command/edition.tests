@@ -62,6 +62,14 @@ test "an edition is all that's printed, whatever the timeline, and empty blocks 
   expect play(input, "--timeline {timeline} --edition {edition}") == CommandResult { stdout }
 }
 
+test "a withdrawal that's on no sheet is in no edition" {
+  input = "offices A B C\n0 A submits hem 30 cm\n10 A withdraws #1\n12 A crashes\n"
+  expect play(input, "--edition newest")
+    == CommandResult { stdout: "Edition 1: 1 correction, 1 in force\n  #1 hem 30 cm\n" }
+  expect play(input, "--edition 2")
+    == CommandResult { exit_code: 1, stderr: "errata: this run has no such edition\n" }
+}
+
 test "an edition that the run doesn't have exits with 1" {
   command = each(
     "play - --edition 2",

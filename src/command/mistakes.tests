@@ -22,6 +22,12 @@ test "a step after a line break that isn't a newline doesn't vanish into the lin
   expect play(input) == CommandResult { exit_code: 1, stderr }
 }
 
+test "a line break inside a line is reported ahead of a mistake further up" {
+  stderr = "errata: line 3: this line has a line break in it that isn't a newline\n"
+  expect play("offices A B C\n0 A sleeps\n# spring\r0 A submits collar\n")
+    == CommandResult { exit_code: 1, stderr }
+}
+
 test "a word that starts with # is refused as an office's name" {
   two_down = "0 B crashes\n0 C crashes\n1 A submits Coat 114: cut two collars\n"
   (line, input) = each(
@@ -37,6 +43,11 @@ test "a word that starts with # is refused as an office's name" {
 test "a name that's repeated before a # is the mistake that's reported" {
   expect play("offices A A # twice\n")
     == CommandResult { exit_code: 1, stderr: "errata: line 1: two offices have the same name\n" }
+}
+
+test "of two crashes with no restart between, the later in time is the mistake" {
+  expect play("offices A B C\n20 B crashes\n10 B crashes\n")
+    == CommandResult { exit_code: 1, stderr: "errata: line 2: that office is already down\n" }
 }
 
 test "a bad notice is a mistake in the script" {

@@ -147,6 +147,24 @@ test "a correction that was turned away is waiting once a notice brings it in" {
   expect play(input) == CommandResult { stdout }
 }
 
+test "withdrawing a correction leaves its replacement in force, and #01 is #1" {
+  input = """
+    offices A B C
+    0 A submits hem 30 cm
+    10 B replaces #01 with hem 3 cm
+    20 C withdraws #1
+    """
+  stdout = """
+    Edition 3: 3 corrections, 1 in force
+      #2 (replaces #1) hem 3 cm
+
+    Struck out
+      #1 hem 30 cm
+
+    """
+  expect play(input, "--edition newest") == CommandResult { stdout }
+}
+
 test "the newest edition's rivals follow it" {
   input = """
     offices A B C

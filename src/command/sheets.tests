@@ -70,6 +70,44 @@ test "the timeline shows events, and messages if they're asked for" {
   expect play(input, "--timeline messages").stdout == "{expected}\n\n{chain}"
 }
 
+test "each try is also sent to an office that's down, and is shown as lost" {
+  input = """
+    offices A B C
+    0 C crashes
+    0 A submits collar
+    0 B submits hem
+    """
+  stdout = """
+         0 ms  C crashes
+         0 ms  A submits #1 collar
+         0 ms  B submits #2 hem
+         1 ms    A to B: round 1 proposes #1
+         1 ms    A to C: round 1 proposes #1 (lost)
+         1 ms    B to A: round 1 proposes #2
+         1 ms    B to C: round 1 proposes #2 (lost)
+         2 ms    B to A: round 1 lacks #2
+         2 ms    A to B: round 1 lacks #1
+         3 ms    A to B: round 2 proposes #1-2
+         3 ms    A to C: round 2 proposes #1-2 (lost)
+         3 ms    B to A: round 2 proposes #1-2
+         3 ms    B to C: round 2 proposes #1-2 (lost)
+         4 ms    B to A: round 2 is accepted
+         4 ms  A issues a sheet with #1-2
+         4 ms    A to B: round 2 is accepted
+         4 ms  B issues a sheet with #1-2
+
+    Edition 1: 2 corrections
+      issued by A at 4 ms on try 2, accepted by A, B
+      issued by B at 4 ms on try 2, accepted by A, B
+      + #1 collar
+      + #2 hem
+
+    2 sheets in 1 edition, with 2 of 2 corrections.
+
+    """
+  expect play(input, "--timeline messages") == CommandResult { stdout }
+}
+
 test "a sheet names just the offices whose acceptances had arrived" {
   seed = each(1..=10)
   input = "offices A B C D E\n0 D submits x"

@@ -92,3 +92,19 @@ test "a script can't control the terminal" {
   stdout = errata("play -", "offices A\n0 A submits a\tb\u{1b}[2J").stdout
   expect stdout.contains("+ #1 a b\u{fffd}[2J\n") and not stdout.contains("\u{1b}")
 }
+
+test "a direction mark is printed as a control character is, and a line's last break is dropped" {
+  input = "offices A\n0 A submits hem\t3 cm\u{200f}, not\u{1b} 30\u{2028} \n"
+  stdout = """
+         0 ms  A submits #1 hem 3 cm\u{fffd}, not\u{fffd} 30
+         0 ms  A issues a sheet with #1
+
+    Edition 1: 1 correction
+      issued by A at 0 ms on try 1, accepted by A
+      + #1 hem 3 cm\u{fffd}, not\u{fffd} 30
+
+    1 sheet in 1 edition, with 1 of 1 correction.
+
+    """
+  expect play(input) == CommandResult { stdout }
+}
