@@ -67,6 +67,6 @@ fn main() -> u8 {
   }
 
   if detail is not :off and not scenario.steps.is_empty() { print_line("") }
-  for line in report.chain_lines(scenario, outcome) { print_line(line) }
+  for line in report.full_lines(scenario, outcome) { print_line(line) }
   0
 }

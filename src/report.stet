@@ -1,60 +1,84 @@
 // Words a run for a reader.
 import bitset { BitSet }
 import ./chain { Edition }
+import ./cluster { Cluster }
 import ./office { Correction, Corrections, Envelope, Sheet }
 import ./scenario { Scenario }
 import ./simulation { Happening, Outcome }
 import ./standing { Rivals }
 
-// Returns the lines that show the chain, oldest first, and then any corrections that aren't on it.
-pub fn chain_lines(scenario: Scenario, outcome: Outcome) -> List<Text> {
+// Returns the report that follows the timeline: the chain, the newest edition's rivals, the
+// corrections that are on no sheet, and the totals.
+pub fn full_lines(scenario: Scenario, outcome: Outcome) -> List<Text> {
   sheets = outcome.cluster.sheets
   editions = chain.editions(sheets)
+  newest = if editions.last() is some(last) { corrections_in(last, sheets) } else { BitSet.new() }
+
+  var lines = chain_lines(scenario, outcome, editions)
+  rivals = standing.on_sheet(scenario.corrections, newest).rivals
+  if not rivals.is_empty() { lines.append(rival_lines(rivals) + [""]) }
+
+  if newest.count() < scenario.corrections.size {
+    lines.append(no_sheet_lines(scenario, outcome.cluster, newest) + [""])
+  }
+
+  lines.push(totals_line(scenario, sheets, editions, newest))
+  lines
+}
+
+// Shows each edition by its differences, oldest first, with a blank line after each.
+fn chain_lines(scenario: Scenario, outcome: Outcome, editions: [Edition]) -> List<Text> {
   strikes = standing.first_strikes(scenario.corrections, editions)
 
-  var lines = List<Text>(), issued = BitSet.new()
+  var lines = List<Text>()
   for index, edition in editions {
     lines.push(heading(index + 1, edition))
     for at in edition.sheets {
-      lines.push("  {issue_note(scenario, sheets[at], outcome.issue_times[at])}")
+      lines.push("  {issue_note(scenario, outcome.cluster.sheets[at], outcome.issue_times[at])}")
     }
 
-    for correction in edition.added {
-      lines.push("  + {label(scenario, correction)}")
-      issued.add(correction)
-    }
-
+    for correction in edition.added { lines.push("  + {label(scenario, correction)}") }
     for correction in strikes[index] { lines.push("  strikes out {label(scenario, correction)}") }
     lines.push("")
   }
 
-  // By now `issued` is the newest edition.
-  rivals = standing.on_sheet(scenario.corrections, issued).rivals
-  if not rivals.is_empty() { lines.append(rival_lines(rivals) + [""]) }
+  lines
+}
 
-  if issued.count() < scenario.corrections.size {
-    lines.push("On no sheet")
-    owed = outcome.cluster.owed_anywhere()
-    for correction in 0..scenario.corrections.size {
-      if issued.has(correction) { continue }
-      reason = if owed.has(correction) {
-        "waiting for offices to restart"
-      } else if outcome.cluster.cancelled.has(correction) {
-        "cancelled"
-      } else {
-        "turned away by an office that was down"
-      }
+fn no_sheet_lines(scenario: Scenario, cluster: Cluster, issued: Corrections) -> List<Text> {
+  waiting = cluster.owed_anywhere()
 
-      lines.push("  {label(scenario, correction)} ({reason})")
-    }
-
-    lines.push("")
+  var lines: List<Text> = ["On no sheet"]
+  for correction in 0..scenario.corrections.size {
+    if issued.has(correction) { continue }
+    reason = why_on_no_sheet(correction, waiting, cluster.cancelled)
+    lines.push("  {label(scenario, correction)} ({reason.wording})")
   }
 
+  lines
+}
+
+table Reason  | wording: Str {
+  waiting     | "waiting for offices to restart"
+  cancelled   | "cancelled"
+  turned_away | "turned away by an office that was down"
+}
+
+// A correction's submissions can each end differently. It's waiting if any office still has it,
+// since it could yet come out, and turned away only if no office ever took it.
+fn why_on_no_sheet(c: Correction, waiting: Corrections, cancelled: Corrections) -> Reason {
+  if waiting.has(c) { :waiting } else if cancelled.has(c) { :cancelled } else { :turned_away }
+}
+
+fn totals_line(
+  scenario: Scenario,
+  sheets: [Sheet],
+  editions: [Edition],
+  issued: Corrections,
+) -> Text {
   totals = "{sheets.size.with_noun("sheet")} in {editions.size.with_noun("edition")}"
   share = "{issued.count().with_commas()} of {scenario.corrections.size.with_noun("correction")}"
-  lines.push("{totals}, with {share}.")
-  lines
+  "{totals}, with {share}."
 }
 
 // A number is kept as it was written, since one that's too large for an Int is still a number.
@@ -72,7 +96,7 @@ pub fn edition_lines(scenario: Scenario, outcome: Outcome, name: EditionName) ->
   editions = chain.editions(sheets)
   number = if name == "newest" { Int(editions.size) } else { try name.to_int() }
   edition = try editions.get(number - 1)
-  whole = standing.on_sheet(scenario.corrections, sheets[edition.sheets[0]].corrections)
+  whole = standing.on_sheet(scenario.corrections, corrections_in(edition, sheets))
 
   var lines = List<Text>()
   lines.push("{heading(number, edition)}, {whole.in_force.size.with_commas()} in force")
@@ -87,6 +111,10 @@ pub fn edition_lines(scenario: Scenario, outcome: Outcome, name: EditionName) ->
   }
 
   lines
+}
+
+fn corrections_in(edition: Edition, sheets: [Sheet]) -> Corrections {
+  sheets[edition.sheets[0]].corrections
 }
 
 fn heading(number: Int, edition: Edition) -> Text {

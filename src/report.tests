@@ -9,3 +9,9 @@ test "a set is worded as just its runs" (start: u8, sizes: List<(u8, u8)>) {
 
   expect numbers(corrections) == runs.join(" ")
 }
+
+test "a correction on no sheet is waiting, or else cancelled, or else turned away" {
+  (waiting, cancelled) = (BitSet.of([0, 1]), BitSet.of([1, 2]))
+  expect List.filled_by(4, c => why_on_no_sheet(c, waiting, cancelled))
+    == [:waiting, :waiting, :cancelled, :turned_away]
+}
