@@ -213,7 +213,7 @@ pub fn Cluster.new(office_count: OfficeCount, take catalog: Catalog) -> Cluster 
 }
 
 // Returns what any office owes, and all that that leads to.
-pub fn Cluster.owed_anywhere(self) -> Corrections {
+pub fn Cluster.owed_or_led_to(self) -> Corrections {
   claim every c: Int {
     result.has(c) == any member in @offices { brings_in(@catalog, member.owed, c) }
   }

@@ -37,21 +37,21 @@ fn Observer.new(office_count: OfficeCount) -> Observer {
 fn members(corrections: Corrections) -> Set<Int> { Set.of(corrections.list().map(c => Int(c))) }
 
 // Returns an office's uncancelled submissions, and all that they lead to.
-fn Observer.taken(self, at: OfficeId) -> Set<Int> {
-  var taken = Set<Int>()
+fn Observer.submitted_or_led_to(self, at: OfficeId) -> Set<Int> {
+  var found = Set<Int>()
   for given in @submitted[at] {
     var next: Correction? = Correction(given)
     while next is some(c) {
-      taken.add(c)
+      found.add(c)
       next = content_of(c).target()
     }
   }
 
-  taken
+  found
 }
 
 fn Observer.waiting(self, at: OfficeId) -> List<Correction> {
-  @taken(at).difference(@seen[at]).keys().map(c => Correction(c))
+  @submitted_or_led_to(at).difference(@seen[at]).keys().map(c => Correction(c))
 }
 
 fn Observer.apply(edit self, event: Event) {
@@ -89,7 +89,7 @@ fn Observer.apply(edit self, event: Event) {
     }
 
     if envelope.message is :propose(_, _) and @due[envelope.from] is none {
-      @seen[envelope.from].add_all(@taken(envelope.from))
+      @seen[envelope.from].add_all(@submitted_or_led_to(envelope.from))
       expect members(@cluster.offices[envelope.from].held) == @seen[envelope.from]
       var due = copy @seen[envelope.from]
       for sheet in @sheets { due.add_all(sheet) }
@@ -113,8 +113,8 @@ fn Observer.judge(edit self, sheet: Sheet) {
   @sheets.push(corrections)
 }
 
-// Leaves only a bare majority up, on a network that works, and expects all that they took to be
-// issued.
+// Leaves only a bare majority up, on a network that works, and expects their uncancelled
+// submissions to be issued, with all that those lead to.
 fn Observer.settle(edit self) {
   majority = @submitted.size / 2 + 1
   for at in 0..@submitted.size {
@@ -128,8 +128,8 @@ fn Observer.settle(edit self) {
   }
 
   for at in 0..majority {
-    taken = @taken(at)
-    expect taken.is_empty() or @sheets.any(sheet => sheet.has_all(taken))
+    promised = @submitted_or_led_to(at)
+    expect promised.is_empty() or @sheets.any(sheet => sheet.has_all(promised))
   }
 }
 
@@ -243,10 +243,10 @@ test "a correction waits just while it, or a notice that leads to it, has a subm
   var cluster = at_work()
   for c in [40, 55, 60, 65] { cluster.apply(:submit(0, c)) }
   for c in [55, 60, 50] { cluster.apply(:cancel(0, c)) }
-  expect cluster.owed_anywhere().list() == [0, 35, 40, 45, 50, 55, 65]
+  expect cluster.owed_or_led_to().list() == [0, 35, 40, 45, 50, 55, 65]
 
   cluster.apply(:cancel(0, 65))
-  expect cluster.owed_anywhere().list() == [0, 35, 40]
+  expect cluster.owed_or_led_to().list() == [0, 35, 40]
   expect cluster.cancelled.list() == [55, 60, 65]
 }
 

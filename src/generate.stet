@@ -3,18 +3,18 @@ import cli
 import random
 import ./catalog { Catalog, Content }
 import ./office { Correction }
-import ./scenario { Scenario, Step, Time, submit_all }
+import ./scenario { Scenario, Step, Time, are_all_submitted }
 
 // This limit is only for `random`. A script can name any number of offices.
-pub type OfficeCount = Int where 1 <= it <= 100_000
+pub type RandomOfficeCount = Int where 1 <= it <= 100_000
 pub type Share = Int where 0 <= it <= 100
 
 pub data Shape {
-  offices: OfficeCount = 5,  // how many offices there are
-  corrections: Size = 10,    // how many corrections are submitted
-  notices: Share = 0,        // percent of them that withdraw or replace another
-  crashes: Size = 3,         // how many times an office crashes and restarts
-  span: Time = 200,          // the milliseconds within which all that happens
+  offices: RandomOfficeCount = 5,  // how many offices there are
+  corrections: Size = 10,          // how many corrections are submitted
+  notices: Share = 0,              // percent of them that withdraw or replace another
+  crashes: Size = 3,               // how many times an office crashes and restarts
+  span: Time = 200,                // the milliseconds within which all that happens
 }
 
 pub Shape is cli.Cli
@@ -47,7 +47,7 @@ pub fn scenario_for(shape: Shape, seed: Int) -> Scenario {
 
   submission_times = List.filled_by(shape.corrections, _ => Time(rng.between(0, shape.span)))
   for correction, time in submission_times.sorted() {
-    invariant wordings.size == correction and submit_all(steps, wordings.size)
+    invariant wordings.size == correction and are_all_submitted(steps, wordings.size)
 
     wordings.push("{pick(edit rng, garments)} {101 + correction}: {pick(edit rng, fixes)}")
     steps.push(Step { time, office: rng.below(shape.offices), action: :submit(correction) })
@@ -61,7 +61,7 @@ pub fn scenario_for(shape: Shape, seed: Int) -> Scenario {
   }
 
   for at, times in turns {
-    invariant submit_all(steps, wordings.size)
+    invariant are_all_submitted(steps, wordings.size)
 
     for turn, time in times.sorted() {
       steps.push(Step { time, office: at, action: if turn % 2 == 0 { :crash } else { :restart } })

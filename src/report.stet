@@ -46,7 +46,7 @@ fn chain_lines(scenario: Scenario, outcome: Outcome, editions: [Edition]) -> Lis
 }
 
 fn no_sheet_lines(scenario: Scenario, cluster: Cluster, issued: Corrections) -> List<Text> {
-  waiting = cluster.owed_anywhere()
+  waiting = cluster.owed_or_led_to()
 
   var lines: List<Text> = ["On no sheet"]
   for correction in 0..scenario.corrections.size {

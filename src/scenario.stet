@@ -27,7 +27,7 @@ pub spec fn Scenario.submits(self, c: Int) -> Bool {
 }
 
 // Whether these steps submit each of the first `count` corrections.
-pub spec fn submit_all(steps: [Step], count: Int) -> Bool {
+pub spec fn are_all_submitted(steps: [Step], count: Int) -> Bool {
   every c in 0..count {
     any step in steps { step.action is :submit(given) and given == c }
   }
@@ -53,7 +53,7 @@ pub spec fn is_up_after(steps: [Step], at: Int) -> Bool {
 }
 
 // Whether the step at `index` submits `c`, or a notice that leads to it, to an office that's up.
-pub spec fn is_taken(catalog: Catalog, steps: [Step], index: Int, c: Int) -> Bool {
+pub spec fn is_taken_or_led_to(catalog: Catalog, steps: [Step], index: Int, c: Int) -> Bool {
   steps.get(index) is some(step)
     and step.action is :submit(given)
     and leads_to(catalog, given, c)

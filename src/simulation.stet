@@ -6,7 +6,7 @@ import random
 import ./catalog { is_complete, leads_to }
 import ./cluster { Cluster, Event, MessageId }
 import ./office { Answer, Correction, Envelope, Office, OfficeId, Round, Sheet }
-import ./scenario { Scenario, Step, Time, is_kept, is_taken, is_taken_back, is_up_after }
+import ./scenario { Scenario, Step, Time, is_kept, is_taken_or_led_to, is_taken_back, is_up_after }
 import ./standing { is_in_force }
 
 // At 100, a run would never end.
@@ -110,7 +110,7 @@ pub fn run(
   claim if has_majority_up(result.cluster) {
     every index, step in scenario.steps_by_time() {
       every c: Int {
-        if is_taken(scenario.corrections, scenario.steps_by_time(), index, c)
+        if is_taken_or_led_to(scenario.corrections, scenario.steps_by_time(), index, c)
             and is_up_after(scenario.steps_by_time(), step.office) {
           result.cluster.has_issued(step.office, c)
             or is_taken_back(scenario.steps_by_time(), result.cancels, index)
@@ -164,13 +164,13 @@ pub fn run(
   prove every index, step in steps {
     every c: Int {
       if has_majority_up(simulation.cluster)
-          and is_taken(scenario.corrections, steps, index, c)
+          and is_taken_or_led_to(scenario.corrections, steps, index, c)
           and is_up_after(steps, step.office) {
         simulation.cluster.has_issued(step.office, c) or is_taken_back(steps, cancels, index)
       }
     }
   } by {
-    issues_what_it_took(simulation.cluster, steps, cancels, index, c)
+    issues_unless_taken_back(simulation.cluster, steps, cancels, index, c)
   }
 
   Outcome {

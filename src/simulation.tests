@@ -70,7 +70,7 @@ test "an office that's down turns a submission away" {
     and outcome.cluster.offices.all(member => member.submitted.is_empty())
 }
 
-test "an office takes all that a notice leads to, at once and unannounced" {
+test "what a notice leads to goes on its sheet, but isn't a submission and has no timeline line" {
   // Office 2 is down, so it turns 1 away, and 0 is left waiting there.
   steps: List<(Time, OfficeId, Action)> = [
     (0, 2, :submit(0)),
@@ -259,7 +259,7 @@ test "a run is the same without the steps that can't cancel" (
 
   expect with_them == without
   expect outcome.cluster.cancelled == other.cluster.cancelled
-  expect outcome.cluster.owed_anywhere() == other.cluster.owed_anywhere()
+  expect outcome.cluster.owed_or_led_to() == other.cluster.owed_or_led_to()
 }
 
 // This goes by what the timeline shows. An office has all that its uncancelled submissions lead to.
@@ -289,7 +289,7 @@ test "a correction is on a sheet or owed just if an office took it and didn't ca
     }
   }
 
-  owed = outcome.cluster.owed_anywhere()
+  owed = outcome.cluster.owed_or_led_to()
   offices = outcome.cluster.offices
   for c in 0..scenario.corrections.size {
     is_kept = kept.any(one => one.1 == c)

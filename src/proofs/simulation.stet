@@ -158,9 +158,16 @@ proof fn issues_all_led_to(cluster: Cluster, at: Int, given: Int, c: Int) {
 
 // An office that owes nothing has issued each submission that it kept, and a sheet has all that its
 // notices lead to.
-proof fn issues_what_it_took(cluster: Cluster, steps: [Step], cancels: [Int], index: Int, c: Int) {
+proof fn issues_unless_taken_back(
+  cluster: Cluster,
+  steps: [Step],
+  cancels: [Int],
+  index: Int,
+  c: Int,
+) {
   require has_played(cluster, steps, cancels, steps.size)
-  require is_taken(cluster.catalog, steps, index, c), is_up_after(steps, steps[index].office)
+  require is_taken_or_led_to(cluster.catalog, steps, index, c),
+    is_up_after(steps, steps[index].office)
   require steps[index].office < cluster.offices.size
   require every member in cluster.offices {
     if member.is_up { member.owed.is_empty() }
