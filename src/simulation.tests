@@ -187,144 +187,6 @@ test "once a majority are up, each office that's up issues all that it took" (
   }
 }
 
-// Makes up a busy run over a few corrections and notices, with outages and many cancels.
-fn scenario_with_cancels(office_count: Size, seed: u32) -> Scenario {
-  var rng = random.new(seed)
-  steps = List.filled_by(60, _ => {
-    action: Action = match rng.below(12) {
-      0 => :crash
-      1..=2 => :restart
-      3..=6 => :submit(rng.below(8))
-      else => :cancel(rng.below(8))
-    }
-
-    (Time(rng.below(80)), OfficeId(rng.below(office_count)), action)
-  })
-
-  originals = List.filled(4, Content.original("correction"))
-  notices: List<Content> = [
-    :replacement(0, "a"),
-    :replacement(0, "b"),
-    :replacement(4, "c"),
-    :withdrawal(6),
-  ]
-  Scenario { ..scenario_of(office_count, steps), corrections: originals + notices }
-}
-
-// Makes up a run in which most submissions are cancelled soon after, and most are notices, which
-// often name a correction that's cancelled too.
-fn scenario_with_slips(office_count: Size, seed: u32) -> Scenario {
-  var rng = random.new(seed)
-  corrections = List.filled_by(24, c => match c % 4 {
-    0 => Content.original("correction")
-    1..=2 => :replacement(Size(c - 1 - rng.below(c % 4)), "replacement")
-    else => :withdrawal(Size(c - 1 - rng.below(3)))
-  })
-
-  var steps = List<(Time, OfficeId, Action)>()
-  for _ in 0..40 {
-    (time, at, c) = (Time(rng.below(60)), OfficeId(rng.below(office_count)), rng.below(24))
-    steps.push((time, at, :submit(c)))
-    if rng.below(5) > 0 { steps.push((time + rng.below(12), at, :cancel(c))) }
-    if rng.below(8) == 0 {
-      steps.push((time + 1, at, if c < 8 { :crash } else { :restart }))
-    }
-  }
-
-  Scenario { ..scenario_of(office_count, steps), corrections }
-}
-
-test "a run is the same without the steps that can't cancel" (
-  office_count: Few,
-  seed: u32,
-  loss: Percent,
-) {
-  scenario =
-    each(scenario_with_cancels(office_count, seed), scenario_with_slips(office_count, seed))
-  network = Network { loss, repeats: 20, max_delay: 15 }
-
-  var steps = List<Step>(), with_them = List<(Int, Happening)>()
-  outcome = run(scenario, network, seed, (time, happening) => {
-    if happening is not :not_cancelled(_, _) { with_them.push((time, happening)) }
-    if happening is :played(step) { steps.push(step) }
-    if happening is :turned_away(at, c) {
-      steps.push(Step { time: Time(time), office: at, action: :submit(c) })
-    }
-  })
-
-  var without = List<(Int, Happening)>()
-  other = run(Scenario { ..scenario, steps }, network, seed, (time, happening) => {
-    without.push((time, happening))
-  })
-
-  expect with_them == without
-  expect outcome.cluster.cancelled == other.cluster.cancelled
-  expect outcome.cluster.owed_or_led_to() == other.cluster.owed_or_led_to()
-}
-
-// This goes by what the timeline shows. An office has all that its uncancelled submissions lead to.
-test "a correction is on a sheet or owed just if an office took it and didn't cancel it" (
-  office_count: Few,
-  seed: u32,
-  loss: Percent,
-) {
-  scenario =
-    each(scenario_with_cancels(office_count, seed), scenario_with_slips(office_count, seed))
-  var submitted = Set<(OfficeId, Correction)>(), issued = Set<(OfficeId, Correction)>()
-  outcome = run(scenario, Network { loss, repeats: 20, max_delay: 15 }, seed, (_, happening) => {
-    match happening {
-      :played(Step { office: at, action: :submit(c), .. }) => submitted.add((at, c))
-      :played(Step { office: at, action: :cancel(c), .. }) => expect submitted.swap_remove((at, c))
-      :issued(sheet) => for c in sheet.corrections.list() { issued.add((sheet.issuer, c)) }
-      else => {}
-    }
-  })
-
-  var kept = Set<(OfficeId, Correction)>()
-  for (at, given) in submitted {
-    var next: Correction? = given
-    while next is some(c) {
-      kept.add((at, c))
-      next = scenario.corrections[c].target()
-    }
-  }
-
-  owed = outcome.cluster.owed_or_led_to()
-  offices = outcome.cluster.offices
-  for c in 0..scenario.corrections.size {
-    is_kept = kept.any(one => one.1 == c)
-    expect is_kept == (owed.has(c) or issued.any(one => one.1 == c))
-    expect is_kept == (owed.has(c) or offices.any(member => member.held.has(c)))
-  }
-
-  if 2 * offices.count(member => member.is_up) > office_count {
-    expect kept.all(((at, c)) => not offices[at].is_up or issued.has((at, c)))
-  }
-}
-
-test "what's in force was itself submitted at some office, and not cancelled there" (
-  office_count: Few,
-  seed: u32,
-  loss: Percent,
-) {
-  scenario =
-    each(scenario_with_cancels(office_count, seed), scenario_with_slips(office_count, seed))
-  var kept = Set<(OfficeId, Correction)>()
-  outcome = run(scenario, Network { loss, repeats: 20, max_delay: 15 }, seed, (_, happening) => {
-    match happening {
-      :played(Step { office: at, action: :submit(c), .. }) => kept.add((at, c))
-      :played(Step { office: at, action: :cancel(c), .. }) => _ = kept.swap_remove((at, c))
-      else => {}
-    }
-  })
-
-  for sheet in outcome.cluster.sheets {
-    for c in standing.on_sheet(scenario.corrections, sheet.corrections).in_force {
-      expect kept.any(one => one.1 == c)
-    }
-  }
-}
-
 // Office 0 has one correction, and each turn is a time at which one of its peers crashes or
 // restarts. It can't know which are down, so their outages have no bearing on when it asks them.
 test "a silent peer is asked on time whenever it could hear, whatever its outages" (
@@ -365,6 +227,147 @@ test "a silent peer is asked on time whenever it could hear, whatever its outage
       if times.any(time => is_up[peer][time]) {
         expect times.any(time => arrivals.has((peer, time)))
       }
+    }
+  }
+}
+
+// Makes up a busy run over a few corrections and notices, with outages. Its many cancels fall at
+// any time and office, whatever was submitted there.
+fn scenario_with_scattered_cancels(office_count: Size, seed: u32) -> Scenario {
+  var rng = random.new(seed)
+  steps = List.filled_by(60, _ => {
+    action: Action = match rng.below(12) {
+      0 => :crash
+      1..=2 => :restart
+      3..=6 => :submit(rng.below(8))
+      else => :cancel(rng.below(8))
+    }
+
+    (Time(rng.below(80)), OfficeId(rng.below(office_count)), action)
+  })
+
+  originals = List.filled(4, Content.original("correction"))
+  notices: List<Content> = [
+    :replacement(0, "a"),
+    :replacement(0, "b"),
+    :replacement(4, "c"),
+    :withdrawal(6),
+  ]
+  Scenario { ..scenario_of(office_count, steps), corrections: originals + notices }
+}
+
+// Makes up a run in which most submissions are soon followed by a cancel at the same office. Most
+// are notices, which often name a correction that's cancelled too.
+fn scenario_with_prompt_cancels(office_count: Size, seed: u32) -> Scenario {
+  var rng = random.new(seed)
+  corrections = List.filled_by(24, c => match c % 4 {
+    0 => Content.original("correction")
+    1..=2 => :replacement(Size(c - 1 - rng.below(c % 4)), "replacement")
+    else => :withdrawal(Size(c - 1 - rng.below(3)))
+  })
+
+  var steps = List<(Time, OfficeId, Action)>()
+  for _ in 0..40 {
+    (time, at, c) = (Time(rng.below(60)), OfficeId(rng.below(office_count)), rng.below(24))
+    steps.push((time, at, :submit(c)))
+    if rng.below(5) > 0 { steps.push((time + rng.below(12), at, :cancel(c))) }
+    if rng.below(8) == 0 {
+      steps.push((time + 1, at, if c < 8 { :crash } else { :restart }))
+    }
+  }
+
+  Scenario { ..scenario_of(office_count, steps), corrections }
+}
+
+// What's drawn for each test of cancels.
+type Trial { office_count: Few, seed: u32, loss: Percent }
+
+// A test that calls this runs once for each kind of scenario.
+fn Trial.each_scenario(self) -> Scenario {
+  each(
+    scenario_with_scattered_cancels(@office_count, @seed),
+    scenario_with_prompt_cancels(@office_count, @seed),
+  )
+}
+
+// Returns the cluster as the run leaves it.
+fn Trial.play(self, scenario: Scenario, observe: fn(Int, Happening)) -> Cluster {
+  run(scenario, Network { loss: @loss, repeats: 20, max_delay: 15 }, @seed, observe).cluster
+}
+
+// Each office's uncancelled submissions, and what it has issued, going only by the timeline.
+type Tally {
+  uncancelled: Set<(OfficeId, Correction)> = Set(),
+  issued: Set<(OfficeId, Correction)> = Set(),
+}
+
+fn Tally.note(edit self, happening: Happening) {
+  match happening {
+    :played(Step { office: at, action: :submit(c), .. }) => @uncancelled.add((at, c))
+    :played(Step { office: at, action: :cancel(c), .. }) => expect @uncancelled.swap_remove((at, c))
+    :issued(sheet) => for c in sheet.corrections.list() { @issued.add((sheet.issuer, c)) }
+    else => {}
+  }
+}
+
+test "a run is the same without the steps that can't cancel" (trial: Trial) {
+  scenario = trial.each_scenario()
+  var steps = List<Step>(), with_them = List<(Int, Happening)>()
+  ended = trial.play(scenario, (time, happening) => {
+    if happening is not :not_cancelled(_, _) { with_them.push((time, happening)) }
+    if happening is :played(step) { steps.push(step) }
+    if happening is :turned_away(at, c) {
+      steps.push(Step { time: Time(time), office: at, action: :submit(c) })
+    }
+  })
+
+  var without = List<(Int, Happening)>()
+  other = trial.play(Scenario { ..scenario, steps }, (time, happening) => {
+    without.push((time, happening))
+  })
+
+  expect with_them == without
+  expect ended.cancelled == other.cancelled
+  expect ended.owed_or_led_to() == other.owed_or_led_to()
+}
+
+test "a correction is on a sheet or waiting just if an uncancelled submission is it or leads to it" (
+  trial: Trial,
+) {
+  scenario = trial.each_scenario()
+  var tally = Tally {}
+  ended = trial.play(scenario, (_, happening) => tally.note(happening))
+
+  // Each office's uncancelled submissions, and all that they lead to.
+  var promised = Set<(OfficeId, Correction)>()
+  for (at, given) in tally.uncancelled {
+    var next: Correction? = given
+    while next is some(c) {
+      promised.add((at, c))
+      next = scenario.corrections[c].target()
+    }
+  }
+
+  waiting = ended.owed_or_led_to()
+  for c in 0..scenario.corrections.size {
+    is_promised = promised.any(one => one.1 == c)
+    expect is_promised == (waiting.has(c) or tally.issued.any(one => one.1 == c))
+    expect is_promised == (waiting.has(c) or ended.offices.any(member => member.held.has(c)))
+  }
+
+  if 2 * ended.offices.count(member => member.is_up) > trial.office_count {
+    expect promised.all(((at, c)) => not ended.offices[at].is_up or tally.issued.has((at, c)))
+  }
+}
+
+test "what's in force was itself submitted at some office, and not cancelled there" (trial: Trial) {
+  scenario = trial.each_scenario()
+  var tally = Tally {}
+  ended = trial.play(scenario, (_, happening) => tally.note(happening))
+
+  for sheet in ended.sheets {
+    for c in standing.on_sheet(scenario.corrections, sheet.corrections).in_force {
+      expect tally.uncancelled.any(one => one.1 == c)
     }
   }
 }
