@@ -133,10 +133,10 @@ fn Observer.settle(edit self) {
   }
 }
 
-// Applies random events, most of which deliver a message.
-fn Observer.stir(edit self, event_count: Size, seed: u32) {
+// Applies random events, most of which deliver a message. Without cancels, more is left to issue.
+fn Observer.stir(edit self, turns: Size, seed: u32, has_cancels: Bool) {
   var rng = random.new(seed)
-  for _ in 0..event_count {
+  for _ in 0..turns {
     at = rng.below(@submitted.size)
     roll = rng.below(100)
     if roll < 84 and rng.choice(@cluster.in_flight.keys()) is some(id) {
@@ -150,17 +150,12 @@ fn Observer.stir(edit self, event_count: Size, seed: u32) {
         else => :submit(at, rng.below(70))
       })
     }
-  }
-}
 
-// Now and then, has an office try to cancel what waits there, or else any correction.
-fn Observer.stir_with_cancels(edit self, seed: u32) {
-  var rng = random.new(seed)
-  for _ in 0..50 {
-    @stir(8, u32(rng.below(1 << 32)))
-    at = rng.below(@submitted.size)
-    if rng.below(2) == 0 { @apply(:submit(at, rng.below(70))) }
-    @apply(:cancel(at, rng.choice(@waiting(at) + [rng.below(70)]) else panic("no choice")))
+    // A cancel names what waits at its office, which has often just come, or else any correction.
+    if has_cancels and rng.below(8) == 0 {
+      if rng.below(2) == 0 { @apply(:submit(at, rng.below(70))) }
+      @apply(:cancel(at, rng.choice(@waiting(at) + [rng.below(70)]) else panic("no choice")))
+    }
   }
 }
 
@@ -168,19 +163,13 @@ type Few = Size where 1 <= it <= 5
 
 test "every rule holds, in whatever order things happen" (office_count: Few, seed: u32) {
   var observer = Observer(office_count)
-  observer.stir(400, seed)
-  observer.settle()
-}
-
-test "every rule holds with cancels too" (office_count: Few, seed: u32) {
-  var observer = Observer(office_count)
-  observer.stir_with_cancels(seed)
+  observer.stir(400, seed, has_cancels: each(true, false))
   observer.settle()
 }
 
 test "every rule holds among more offices" {
   var observer = Observer(each(6, 7, 9))
-  observer.stir(3000, 1)
+  observer.stir(3000, 1, has_cancels: each(true, false))
   expect observer.sheets.size >= 5
   observer.settle()
 }
