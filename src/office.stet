@@ -195,19 +195,41 @@ pub spec fn Office.may_send(self, envelope: Envelope, input: Input) -> Bool {
 pub fn Office.handle(edit self, input: Input, catalog: Catalog) -> Output {
   proved require is_complete(catalog, @held)
   proved require if input is :receive(_, message) { message.has_targets(catalog, @held) }
-  claim is_complete(catalog, @held)
+
+  // Whatever the input
+
   claim @follows(old self)
-  claim @is_up == (input is :restart or (old @is_up and input is not :crash))
   claim every envelope in result.sends { @may_send(envelope, input) }
+  claim if (old self).works_when_due() { @works_when_due() }
+
+  // An office is down from its crash until its restart, and sends and issues nothing meanwhile.
+  claim @is_up == (input is :restart or (old @is_up and input is not :crash))
   claim if not @is_up { result.sends.is_empty() and result.sheet is none }
 
-  // `accepted` records only a proposal that the office has answered with an acceptance.
-  claim every set in @accepted {
-    (old @accepted).has(set)
-      or (input is :receive(_, :propose(_, proposal))
-        and set == proposal
-        and result.sends.any(envelope => envelope.message is :accept(_)))
+  // Submissions and cancels
+
+  // It keeps each submission that it takes, unless it cancels that before it holds the correction.
+  // It owes the correction until then or until it issues a sheet that has it, and no longer.
+  claim every c: Int {
+    is_taken = old @is_up and input is :submit(given) and given == c
+    is_issued = result.sheet is some(sheet) and sheet.corrections.has(c)
+    is_cancelled = old @is_up and input is :cancel(named) and named == c and not (old @held).has(c)
+    @submitted.has(c) == (((old @submitted).has(c) or is_taken) and not is_cancelled)
+      and @owed.has(c) == (((old @owed).has(c) or is_taken) and not is_issued and not is_cancelled)
   }
+
+  // The claim above would let a sheet come out as the submission arrives, and so pay it at once.
+  // That never happens: the office owes the correction until a later input.
+  claim if input is :submit(c) and old @is_up { @owed.has(c) }
+
+  // A cancel sends and issues nothing, and changes only what's submitted and owed.
+  claim if input is :cancel(_) {
+    result.sends.is_empty()
+      and result.sheet is none
+      and identical(self, Office { ..old self, submitted: @submitted, owed: @owed })
+  }
+
+  // What it holds
 
   // An office holds just what it has seen in messages, and what it owed when it began a sheet, with
   // all that that leads to. So it invents no correction, and doesn't hold one that only waits for
@@ -220,34 +242,28 @@ pub fn Office.handle(edit self, input: Input, catalog: Catalog) -> Output {
 
   claim @holds_with_cause(old self, input, catalog)
 
+  // It holds what each notice that it holds names, as its next input requires.
+  claim is_complete(catalog, @held)
+
+  // Nothing is left waiting once a sheet is out.
+  claim if result.sheet is not none { contains(@held, @owed) }
+
+  // Answering proposals
+
   // While it's up it answers every proposal, and goes only by what it holds.
   claim if old @is_up and input is :receive(_, :propose(round, proposal)) {
     result.sends is [reply] and reply.message.is_answer(round, proposal, old @held)
   }
 
-  // It keeps each submission that it takes, unless it cancels that before it holds the correction.
-  // It owes the correction until then or until it issues a sheet that has it, and no longer.
-  claim every c: Int {
-    is_taken = old @is_up and input is :submit(given) and given == c
-    is_issued = result.sheet is some(sheet) and sheet.corrections.has(c)
-    is_cancelled = old @is_up and input is :cancel(named) and named == c and not (old @held).has(c)
-    @submitted.has(c) == (((old @submitted).has(c) or is_taken) and not is_cancelled)
-      and @owed.has(c) == (((old @owed).has(c) or is_taken) and not is_issued and not is_cancelled)
+  // `accepted` records only a proposal that the office has answered with an acceptance.
+  claim every set in @accepted {
+    (old @accepted).has(set)
+      or (input is :receive(_, :propose(_, proposal))
+        and set == proposal
+        and result.sends.any(envelope => envelope.message is :accept(_)))
   }
 
-  // A cancel sends and issues nothing, and changes only what's submitted and owed.
-  claim if input is :cancel(_) {
-    result.sends.is_empty()
-      and result.sheet is none
-      and identical(self, Office { ..old self, submitted: @submitted, owed: @owed })
-  }
-
-  // Nothing is left waiting once a sheet is out.
-  claim if result.sheet is not none { contains(@held, @owed) }
-
-  claim if input is :submit(c) and old @is_up { @owed.has(c) }
-
-  claim if (old self).works_when_due() { @works_when_due() }
+  // Making proposals
 
   // An attempt begins with all that the office holds or owes, and its proposal only grows.
   claim if @attempt is some(now) {
@@ -272,6 +288,8 @@ pub fn Office.handle(edit self, input: Input, catalog: Catalog) -> Output {
       }
     }
   }
+
+  // Counting votes, and issuing the sheet
 
   // Only a vote for the current proposal is counted.
   claim if @attempt is some(now) {
