@@ -1,5 +1,5 @@
 // What each correction says. A notice is a correction that withdraws or replaces an earlier one.
-import ./office { Correction, Corrections }
+import ./office { Correction, Corrections, contains }
 
 pub type Content =
   | original(wording: Text)
@@ -44,6 +44,9 @@ pub spec fn is_complete(catalog: Catalog, set: Corrections) -> Bool {
 
 // Whether `c` is in `given`, or a notice there leads to it.
 pub spec fn brings_in(catalog: Catalog, given: Corrections, c: Int) -> Bool {
+  // A proof doesn't look inside `leads_to` unprompted, so this gives it the simplest case.
+  claim if given.has(c) { result }
+
   any first: Int { given.has(first) and leads_to(catalog, first, c) }
 }
 
@@ -57,19 +60,6 @@ pub fn bring_in(catalog: Catalog, given: Corrections, edit set: Corrections) {
     set.has(c) == ((old set).has(c) or brings_in(catalog, given, c))
   }
 
-  // So it adds all of `given`, and anything else only with a notice that names it.
-  claim every c: Int {
-    if given.has(c) { set.has(c) }
-  }
-
-  claim every c: Int {
-    if set.has(c) {
-      (old set).has(c)
-        or given.has(c)
-        or any notice: Int { set.has(notice) and names(catalog, notice, c) }
-    }
-  }
-
   firsts = given.list()
   for done, first in firsts {
     invariant is_complete(catalog, set)
@@ -78,16 +68,6 @@ pub fn bring_in(catalog: Catalog, given: Corrections, edit set: Corrections) {
     }
 
     bring_in_one(catalog, first, edit set)
-  }
-
-  prove every first in firsts {
-    every c: Int {
-      if leads_to(catalog, first, c) {
-        first == c or any notice: Int { set.has(notice) and names(catalog, notice, c) }
-      }
-    }
-  } by {
-    has_all_led_to(catalog, set, first, c)
   }
 }
 
@@ -138,5 +118,25 @@ proof fn has_all_led_to(catalog: Catalog, set: Corrections, given: Int, c: Int) 
 
   if given != c and catalog[given].target() is some(target) {
     has_all_led_to(catalog, set, target, c)
+  }
+}
+
+// If a complete set has `given`, a notice there names all else that `given` brings in.
+pub proof fn names_all_brought_in(catalog: Catalog, set: Corrections, given: Corrections) {
+  require is_complete(catalog, set), contains(set, given)
+  claim every c: Int {
+    if brings_in(catalog, given, c) {
+      given.has(c) or any notice: Int { set.has(notice) and names(catalog, notice, c) }
+    }
+  }
+
+  prove every first: Int {
+    every c: Int {
+      if given.has(first) and leads_to(catalog, first, c) {
+        first == c or any notice: Int { set.has(notice) and names(catalog, notice, c) }
+      }
+    }
+  } by {
+    has_all_led_to(catalog, set, first, c)
   }
 }

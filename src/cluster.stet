@@ -3,7 +3,7 @@
 part proofs/cluster
 
 import bitset { BitSet }
-import ./catalog { Catalog, bring_in, brings_in, is_complete, names }
+import ./catalog { Catalog, bring_in, brings_in, is_complete, names, names_all_brought_in }
 import ./office {
   Answer, Correction, Corrections, Envelope, Input, Office, OfficeId, Sheet, contains, nest,
 }
@@ -232,9 +232,10 @@ pub fn Cluster.can_cancel(self, at: OfficeId, c: Correction) -> Bool {
 // The event has to name an office and a correction that exist, or a message that's in flight.
 pub fn Cluster.apply(edit self, event: Event) {
   claim @catalog == old @catalog
+  claim @offices.size == (old @offices).size
 
   // An office keeps just what's submitted to it while it's up, and isn't then cancelled there.
-  claim @offices.size == (old @offices).size and every id, member in @offices {
+  claim every id, member in @offices {
     was = (old @offices)[id]
     every c: Int {
       member.submitted.has(c) == match event {
@@ -270,7 +271,7 @@ pub fn Cluster.apply(edit self, event: Event) {
   }
 
   // An office is down from its crash until its restart.
-  claim @offices.size == (old @offices).size and every id, member in @offices {
+  claim every id, member in @offices {
     member.is_up == match event {
       :crash(at) if at == id => false
       :restart(at) if at == id => true
@@ -367,7 +368,7 @@ fn Cluster.step(edit self, at: OfficeId, input: Input) {
       still_brings_backing(@catalog, @offices, before, Envelope { from, to: at, message })
     }
 
-    gains_backing(@catalog, @offices, at, before[at], input)
+    gains_backing(@catalog, @offices, at, before[at], input, output.sheet is not none)
   }
 
   prove every envelope in output.sends { brings_backing(@catalog, @offices, envelope) } by {

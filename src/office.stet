@@ -148,23 +148,20 @@ pub spec fn Office.follows(self, earlier: Office) -> Bool {
     }
 }
 
-// Whether all that this office has come to hold on its last input came in that message, or was
-// submitted here, or is named by a notice that it holds, and any new proposal is what it holds.
-pub spec fn Office.holds_with_cause(self, earlier: Office, input: Input, catalog: Catalog) -> Bool {
-  opaque
-
-  contains(@held, earlier.held)
-    and (every c: Int {
-      is_seen = earlier.is_up and input is :receive(_, message) and message.carries(c)
-      has_cause = earlier.held.has(c)
-        or @submitted.has(c)
-        or any notice: Int { @held.has(notice) and names(catalog, notice, c) }
-      if is_seen { @held.has(c) } else { has_cause or not @held.has(c) }
-    })
-    and if @attempt is some(now) {
-      contains(now.proposal, @held)
-        or (earlier.attempt is some(before) and now.proposal == before.proposal)
-    }
+// Whether what this office came to hold on its last input is just what that message carried and, if
+// it began a sheet, what it owed and all that that leads to.
+pub spec fn Office.holds_seen_or_begun(
+  self,
+  earlier: Office,
+  input: Input,
+  has_issued: Bool,
+  catalog: Catalog,
+) -> Bool {
+  every c: Int {
+    is_seen = earlier.is_up and input is :receive(_, message) and message.carries(c)
+    is_begun = @has_just_begun(earlier, has_issued) and brings_in(catalog, @owed, c)
+    @held.has(c) == (earlier.held.has(c) or is_seen or is_begun)
+  }
 }
 
 // Whether `voter` has said that it accepts this office's current proposal, in `input` or earlier.
@@ -234,13 +231,7 @@ pub fn Office.handle(edit self, input: Input, catalog: Catalog) -> Output {
   // An office holds just what it has seen in messages, and what it owed when it began a sheet, with
   // all that that leads to. So it invents no correction, and doesn't hold one that only waits for
   // the next sheet.
-  claim every c: Int {
-    is_seen = old @is_up and input is :receive(_, message) and message.carries(c)
-    is_begun = @has_just_begun(old self, result.sheet is not none) and brings_in(catalog, @owed, c)
-    @held.has(c) == ((old @held).has(c) or is_seen or is_begun)
-  }
-
-  claim @holds_with_cause(old self, input, catalog)
+  claim @holds_seen_or_begun(old self, input, result.sheet is not none, catalog)
 
   // It holds what each notice that it holds names, as its next input requires.
   claim is_complete(catalog, @held)

@@ -166,15 +166,25 @@ proof fn gains_backing(
   at: OfficeId,
   was: Office,
   input: Input,
+  has_issued: Bool,
 ) {
   require at < offices.size,
     has_backing(catalog, offices, was),
-    offices[at].holds_with_cause(was, input, catalog)
+    offices[at].holds_seen_or_begun(was, input, has_issued, catalog)
+  require is_complete(catalog, offices[at].held), offices[at].follows(was)
+  require if offices[at].attempt is some(now) and offices[at].round != was.round {
+    contains(now.proposal, offices[at].held)
+  }
+
   require if input is :receive(from, message) {
     brings_backing(catalog, offices, Envelope { from, to: at, message })
   }
 
   claim has_backing(catalog, offices, offices[at])
+
+  if offices[at].has_just_begun(was, has_issued) {
+    names_all_brought_in(catalog, offices[at].held, offices[at].owed)
+  }
 
   prove is_backed(catalog, offices, offices[at].held)
 }
