@@ -87,16 +87,16 @@ pub type Cluster {
   claim every _, envelope in @in_flight {
     is_vouched(@offices, @sheets, @latest_beginnings, envelope)
   }
-  claim every member in @offices { keeps_targets(@catalog, member) }
-  claim every _, envelope in @in_flight { brings_targets(@catalog, @offices, envelope) }
-  claim every member in @offices { has_backing(@catalog, @offices, member) }
-  claim every _, envelope in @in_flight { brings_backing(@catalog, @offices, envelope) }
+  claim every member in @offices { holds_publishable(@catalog, @offices, member) }
+  claim every _, envelope in @in_flight { carries_publishable(@catalog, @offices, envelope) }
 
 // Whether some office has a submission of `c` that's uncancelled, and that it's too late to cancel.
 spec fn is_firm(offices: [Office], c: Int) -> Bool {
   any member in offices { member.submitted.has(c) and member.held.has(c) }
 }
 
+// Whether each correction in `set` has a reason to be there that no cancel can take away: it's
+// firm, or a notice in the set names it.
 spec fn is_backed(catalog: Catalog, offices: [Office], set: Corrections) -> Bool {
   every c: Int {
     if set.has(c) {
@@ -306,8 +306,7 @@ fn Cluster.step(edit self, at: OfficeId, input: Input) {
     :cancel(c) => @is_cancellable(at, c)
     :receive(from, message) => is_true(@offices, Envelope { from, to: at, message })
       and is_vouched(@offices, @sheets, @latest_beginnings, Envelope { from, to: at, message })
-      and brings_targets(@catalog, @offices, Envelope { from, to: at, message })
-      and brings_backing(@catalog, @offices, Envelope { from, to: at, message })
+      and carries_publishable(@catalog, @offices, Envelope { from, to: at, message })
     :submit(_) | :timeout | :crash | :restart => true
   }
 
@@ -343,11 +342,6 @@ fn Cluster.step(edit self, at: OfficeId, input: Input) {
   prove every id, member in @offices { member.follows(before[id]) }
   prove every sheet in @sheets { has_majority(@offices, sheet) }
   prove every _, envelope in @in_flight { is_true(@offices, envelope) }
-  prove keeps_targets(@catalog, @offices[at])
-  prove every _, envelope in @in_flight { brings_targets(@catalog, @offices, envelope) }
-  prove every envelope in output.sends { brings_targets(@catalog, @offices, envelope) } by {
-    sends_targets(@catalog, @offices, at, envelope, input)
-  }
 
   // What's held can't be cancelled, so what was backed still is.
   prove keeps_held(@offices, before)
@@ -355,24 +349,24 @@ fn Cluster.step(edit self, at: OfficeId, input: Input) {
     stays_backed(@catalog, @offices, before, sheet.corrections)
   }
 
-  prove every member in before { has_backing(@catalog, @offices, member) } by {
-    keeps_backing(@catalog, @offices, before, member)
+  prove every member in before { holds_publishable(@catalog, @offices, member) } by {
+    still_holds_publishable(@catalog, @offices, before, member)
   }
 
-  prove every _, envelope in @in_flight { brings_backing(@catalog, @offices, envelope) } by {
-    still_brings_backing(@catalog, @offices, before, envelope)
+  prove every _, envelope in @in_flight { carries_publishable(@catalog, @offices, envelope) } by {
+    still_carries_publishable(@catalog, @offices, before, envelope)
   }
 
-  prove has_backing(@catalog, @offices, @offices[at]) by {
+  prove holds_publishable(@catalog, @offices, @offices[at]) by {
     if input is :receive(from, message) {
-      still_brings_backing(@catalog, @offices, before, Envelope { from, to: at, message })
+      still_carries_publishable(@catalog, @offices, before, Envelope { from, to: at, message })
     }
 
-    gains_backing(@catalog, @offices, at, before[at], input, output.sheet is not none)
+    gains_publishable(@catalog, @offices, at, before[at], input, output.sheet is not none)
   }
 
-  prove every envelope in output.sends { brings_backing(@catalog, @offices, envelope) } by {
-    sends_backing(@catalog, @offices, at, envelope, input)
+  prove every envelope in output.sends { carries_publishable(@catalog, @offices, envelope) } by {
+    sends_publishable(@catalog, @offices, at, envelope, input)
   }
 
   if output.sheet is some(sheet) {
@@ -390,8 +384,8 @@ fn Cluster.step(edit self, at: OfficeId, input: Input) {
       later_contains_earlier(@offices, @sheets, index, sheet, @latest_beginnings[at])
     }
 
-    prove is_backed(@catalog, @offices, sheet.corrections) by {
-      backs_proposal(@catalog, @offices, before[at], sheet.corrections)
+    prove is_publishable(@catalog, @offices, sheet.corrections) by {
+      proposes_publishable(@catalog, @offices, before[at], sheet.corrections)
     }
 
     prove covers(sheet.corrections, @latest_beginnings[at])
@@ -434,8 +428,7 @@ fn Cluster.step(edit self, at: OfficeId, input: Input) {
 fn Cluster.post(edit self, envelope: Envelope) {
   proved require is_true(@offices, envelope)
   proved require is_vouched(@offices, @sheets, @latest_beginnings, envelope)
-  proved require brings_targets(@catalog, @offices, envelope)
-  proved require brings_backing(@catalog, @offices, envelope)
+  proved require carries_publishable(@catalog, @offices, envelope)
 
   @in_flight[@next_message] = envelope
   @next_message += 1

@@ -49,72 +49,34 @@ spec fn is_vouched(
   }
 }
 
-// An office holds what each notice that it holds names, and proposes the two together.
-spec fn keeps_targets(catalog: Catalog, member: Office) -> Bool {
-  opaque
-
-  is_complete(catalog, member.held)
-    and if member.attempt is some(attempt) { is_complete(catalog, attempt.proposal) }
+// Whether `set` could be on a sheet, as far as its notices and submissions go.
+spec fn is_publishable(catalog: Catalog, offices: [Office], set: Corrections) -> Bool {
+  is_complete(catalog, set) and is_backed(catalog, offices, set)
 }
 
-// A refusal can have a notice without what it names, but only if that was in the proposal, and so
-// its recipient holds it.
-spec fn brings_targets(catalog: Catalog, offices: [Office], envelope: Envelope) -> Bool {
+// What an office holds is publishable, and so is its proposal.
+spec fn holds_publishable(catalog: Catalog, offices: [Office], member: Office) -> Bool {
+  opaque
+
+  is_publishable(catalog, offices, member.held)
+    and if member.attempt is some(attempt) { is_publishable(catalog, offices, attempt.proposal) }
+}
+
+// A proposal is publishable by itself. A refusal leaves out what was in the proposal, so it's only
+// publishable together with what its recipient holds.
+spec fn carries_publishable(catalog: Catalog, offices: [Office], envelope: Envelope) -> Bool {
   opaque
 
   if envelope.from >= offices.size or envelope.to >= offices.size { return false }
+  held = offices[envelope.to].held
   match envelope.message {
     :propose(_, proposal) =>
-      is_complete(catalog, proposal) and contains(offices[envelope.from].held, proposal)
+      is_publishable(catalog, offices, proposal) and contains(offices[envelope.from].held, proposal)
     :accept(_) => true
-    :refuse(_, lacking) => every notice: Int {
-      every c: Int {
-        if lacking.has(notice) and names(catalog, notice, c) {
-          lacking.has(c) or offices[envelope.to].held.has(c)
-        }
-      }
-    }
-  }
-}
-
-proof fn sends_targets(
-  catalog: Catalog,
-  offices: [Office],
-  at: OfficeId,
-  sent: Envelope,
-  input: Input,
-) {
-  require at < offices.size, offices[at].id == at, offices[at].office_count == offices.size
-  require offices[at].may_send(sent, input), keeps_targets(catalog, offices[at])
-  require if input is :receive(from, message) {
-    brings_targets(catalog, offices, Envelope { from, to: at, message })
-  }
-
-  claim brings_targets(catalog, offices, sent)
-}
-
-// What an office holds is backed, and so is its proposal.
-spec fn has_backing(catalog: Catalog, offices: [Office], member: Office) -> Bool {
-  opaque
-
-  is_backed(catalog, offices, member.held)
-    and if member.attempt is some(attempt) { is_backed(catalog, offices, attempt.proposal) }
-}
-
-// A refusal can have a correction without the notice that backs it, but only if that was in the
-// proposal, and so its recipient holds it.
-spec fn brings_backing(catalog: Catalog, offices: [Office], envelope: Envelope) -> Bool {
-  opaque
-
-  if envelope.to >= offices.size { return false }
-  match envelope.message {
-    :propose(_, proposal) => is_backed(catalog, offices, proposal)
-    :accept(_) => true
-    :refuse(_, lacking) => every c: Int {
+    :refuse(_, lacking) => envelope.message.has_targets(catalog, held) and every c: Int {
       if lacking.has(c) {
         is_firm(offices, c) or any notice: Int {
-          names(catalog, notice, c)
-            and (lacking.has(notice) or offices[envelope.to].held.has(notice))
+          names(catalog, notice, c) and (lacking.has(notice) or held.has(notice))
         }
       }
     }
@@ -137,30 +99,40 @@ proof fn stays_backed(catalog: Catalog, offices: [Office], earlier: [Office], se
   claim is_backed(catalog, offices, set)
 }
 
-proof fn backs_proposal(catalog: Catalog, offices: [Office], member: Office, set: Corrections) {
-  require has_backing(catalog, offices, member),
+proof fn proposes_publishable(
+  catalog: Catalog,
+  offices: [Office],
+  member: Office,
+  set: Corrections,
+) {
+  require holds_publishable(catalog, offices, member),
     member.attempt is some(attempt) and set == attempt.proposal
-  claim is_backed(catalog, offices, set)
+  claim is_publishable(catalog, offices, set)
 }
 
-proof fn keeps_backing(catalog: Catalog, offices: [Office], earlier: [Office], member: Office) {
-  require keeps_held(offices, earlier), has_backing(catalog, earlier, member)
-  claim has_backing(catalog, offices, member)
+proof fn still_holds_publishable(
+  catalog: Catalog,
+  offices: [Office],
+  earlier: [Office],
+  member: Office,
+) {
+  require keeps_held(offices, earlier), holds_publishable(catalog, earlier, member)
+  claim holds_publishable(catalog, offices, member)
 }
 
-proof fn still_brings_backing(
+proof fn still_carries_publishable(
   catalog: Catalog,
   offices: [Office],
   earlier: [Office],
   sent: Envelope,
 ) {
-  require keeps_held(offices, earlier), brings_backing(catalog, earlier, sent)
-  claim brings_backing(catalog, offices, sent)
+  require keeps_held(offices, earlier), carries_publishable(catalog, earlier, sent)
+  claim carries_publishable(catalog, offices, sent)
 }
 
 // What an office comes to hold is backed in the message that it came in, or was submitted there, or
 // is named by a notice that it holds.
-proof fn gains_backing(
+proof fn gains_publishable(
   catalog: Catalog,
   offices: [Office],
   at: OfficeId,
@@ -169,7 +141,7 @@ proof fn gains_backing(
   has_issued: Bool,
 ) {
   require at < offices.size,
-    has_backing(catalog, offices, was),
+    holds_publishable(catalog, offices, was),
     offices[at].holds_seen_or_begun(was, input, has_issued, catalog)
   require is_complete(catalog, offices[at].held), offices[at].follows(was)
   require if offices[at].attempt is some(now) and offices[at].round != was.round {
@@ -177,32 +149,42 @@ proof fn gains_backing(
   }
 
   require if input is :receive(from, message) {
-    brings_backing(catalog, offices, Envelope { from, to: at, message })
+    carries_publishable(catalog, offices, Envelope { from, to: at, message })
   }
 
-  claim has_backing(catalog, offices, offices[at])
+  claim holds_publishable(catalog, offices, offices[at])
 
   if offices[at].has_just_begun(was, has_issued) {
     names_all_brought_in(catalog, offices[at].held, offices[at].owed)
   }
 
-  prove is_backed(catalog, offices, offices[at].held)
+  prove is_publishable(catalog, offices, offices[at].held)
+
+  // Its proposal is either the same as before, or just what it holds.
+  if offices[at].attempt is some(now) {
+    if offices[at].round == was.round {
+      proposes_publishable(catalog, offices, was, now.proposal)
+    } else {
+      prove every c: Int { now.proposal.has(c) == offices[at].held.has(c) }
+      prove is_publishable(catalog, offices, now.proposal)
+    }
+  }
 }
 
-proof fn sends_backing(
+proof fn sends_publishable(
   catalog: Catalog,
   offices: [Office],
   at: OfficeId,
   sent: Envelope,
   input: Input,
 ) {
-  require at < offices.size, offices[at].office_count == offices.size
-  require offices[at].may_send(sent, input), has_backing(catalog, offices, offices[at])
+  require at < offices.size, offices[at].id == at, offices[at].office_count == offices.size
+  require offices[at].may_send(sent, input), holds_publishable(catalog, offices, offices[at])
   require if input is :receive(from, message) {
-    brings_targets(catalog, offices, Envelope { from, to: at, message })
+    carries_publishable(catalog, offices, Envelope { from, to: at, message })
   }
 
-  claim brings_backing(catalog, offices, sent)
+  claim carries_publishable(catalog, offices, sent)
 
   if sent.message is :refuse(_, lacking) {
     prove is_backed(catalog, offices, offices[at].held)
