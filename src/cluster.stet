@@ -74,7 +74,6 @@ pub type Cluster {
   claim every id, member in @offices {
     member.id == id and member.office_count == @offices.size and has_true_votes(@offices, member)
   }
-  claim every _, envelope in @in_flight { is_true(@offices, envelope) }
   claim @latest_beginnings.size == @offices.size and every id, member in @offices {
     beginning = @latest_beginnings[id]
     beginning.sheet_count <= @sheets.size
@@ -84,11 +83,10 @@ pub type Cluster {
         }
       }
   }
-  claim every _, envelope in @in_flight {
-    is_vouched(@offices, @sheets, @latest_beginnings, envelope)
-  }
   claim every member in @offices { holds_publishable(@catalog, @offices, member) }
-  claim every _, envelope in @in_flight { carries_publishable(@catalog, @offices, envelope) }
+  claim every _, envelope in @in_flight {
+    is_sound(@catalog, @offices, @sheets, @latest_beginnings, envelope)
+  }
 
 // Whether some office has a submission of `c` that's uncancelled, and that it's too late to cancel.
 spec fn is_firm(offices: [Office], c: Int) -> Bool {
@@ -304,9 +302,8 @@ fn Cluster.step(edit self, at: OfficeId, input: Input) {
   require at < @offices.size
   proved require match input {
     :cancel(c) => @is_cancellable(at, c)
-    :receive(from, message) => is_true(@offices, Envelope { from, to: at, message })
-      and is_vouched(@offices, @sheets, @latest_beginnings, Envelope { from, to: at, message })
-      and carries_publishable(@catalog, @offices, Envelope { from, to: at, message })
+    :receive(from, message) =>
+      is_sound(@catalog, @offices, @sheets, @latest_beginnings, Envelope { from, to: at, message })
     :submit(_) | :timeout | :crash | :restart => true
   }
 
@@ -422,14 +419,12 @@ fn Cluster.step(edit self, at: OfficeId, input: Input) {
     sender_vouches(@offices, @sheets, @latest_beginnings, envelope, input)
   }
 
-  for envelope in output.sends { @post(envelope) }
+  post(output.sends, edit @in_flight, edit @next_message)
 }
 
-fn Cluster.post(edit self, envelope: Envelope) {
-  proved require is_true(@offices, envelope)
-  proved require is_vouched(@offices, @sheets, @latest_beginnings, envelope)
-  proved require carries_publishable(@catalog, @offices, envelope)
-
-  @in_flight[@next_message] = envelope
-  @next_message += 1
+fn post(sends: [Envelope], edit in_flight: Map<MessageId, Envelope>, edit next_message: MessageId) {
+  for envelope in sends {
+    in_flight[next_message] = envelope
+    next_message += 1
+  }
 }

@@ -5,6 +5,19 @@ spec fn has_true_votes(offices: [Office], proposer: Office) -> Bool {
   if proposer.attempt is some(attempt) { have_accepted(offices, attempt.answers, attempt.proposal) }
 }
 
+// All that's known of a message, from when it's sent until it's discarded.
+spec fn is_sound(
+  catalog: Catalog,
+  offices: [Office],
+  sheets: [Sheet],
+  beginnings: [Beginning],
+  envelope: Envelope,
+) -> Bool {
+  is_true(offices, envelope)
+    and is_vouched(offices, sheets, beginnings, envelope)
+    and carries_publishable(catalog, offices, envelope)
+}
+
 // A message about a proposer's current round is about its current proposal, however old it is.
 spec fn is_true(offices: [Office], envelope: Envelope) -> Bool {
   if envelope.from >= offices.size or envelope.to >= offices.size { return false }
