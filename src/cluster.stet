@@ -1,11 +1,11 @@
 // All the offices, the messages between them, and the sheets that they've issued. The caller
 // chooses what happens next, so a message can be late, lost, repeated or overtaken.
-part proofs/cluster
+part proofs/cluster, proofs/turn
 
 import bitset { BitSet }
 import ./catalog { Catalog, bring_in, brings_in, is_complete, names, names_all_brought_in }
 import ./office {
-  Answer, Correction, Corrections, Envelope, Input, Office, OfficeId, Sheet, contains, nest,
+  Answer, Correction, Corrections, Envelope, Input, Office, OfficeId, Output, Sheet, contains, nest,
 }
 
 pub type OfficeCount = Int where 1 <= it <= 1 << 56
@@ -298,6 +298,7 @@ pub fn Cluster.apply(edit self, event: Event) {
   }
 }
 
+// Gives one office an input, and records the sheet that it issues and the messages that it sends.
 fn Cluster.step(edit self, at: OfficeId, input: Input) {
   require at < @offices.size
   proved require match input {
@@ -331,98 +332,51 @@ fn Cluster.step(edit self, at: OfficeId, input: Input) {
   claim every sheet in @sheets[(old @sheets).size..] { is_proposed(old @offices, sheet) }
   claim @records_beginnings(old self)
 
-  spec before = @offices
   if input is :cancel(correction) { @cancelled.add(correction) }
   output = @offices[at].handle(input, @catalog)
+  if output.sheet is some(sheet) { @sheets.push(sheet) }
+  post(output.sends, edit @in_flight, edit @next_message)
 
-  // No office has forgotten anything, so what was true of votes and messages still is.
-  prove every id, member in @offices { member.follows(before[id]) }
-  prove every sheet in @sheets { has_majority(@offices, sheet) }
-  prove every _, envelope in @in_flight { is_true(@offices, envelope) }
-
-  // What's held can't be cancelled, so what was backed still is.
-  prove keeps_held(@offices, before)
-  prove every sheet in @sheets { is_backed(@catalog, @offices, sheet.corrections) } by {
-    stays_backed(@catalog, @offices, before, sheet.corrections)
-  }
-
-  prove every member in before { holds_publishable(@catalog, @offices, member) } by {
-    still_holds_publishable(@catalog, @offices, before, member)
-  }
-
-  prove every _, envelope in @in_flight { carries_publishable(@catalog, @offices, envelope) } by {
-    still_carries_publishable(@catalog, @offices, before, envelope)
-  }
-
-  prove holds_publishable(@catalog, @offices, @offices[at]) by {
-    if input is :receive(from, message) {
-      still_carries_publishable(@catalog, @offices, before, Envelope { from, to: at, message })
+  // Nothing below here runs. It records the beginnings, and shows that the claims still hold.
+  @sheet_beginnings = proof_only(
+    if output.sheet is none {
+      @sheet_beginnings
+    } else {
+      @sheet_beginnings + [@latest_beginnings[at]]
     }
-
-    gains_publishable(@catalog, @offices, at, before[at], input, output.sheet is not none)
-  }
-
-  prove every envelope in output.sends { carries_publishable(@catalog, @offices, envelope) } by {
-    sends_publishable(@catalog, @offices, at, envelope, input)
-  }
-
-  if output.sheet is some(sheet) {
-    prove have_accepted(before, sheet.answers, sheet.corrections)
-    prove has_majority(@offices, sheet)
-    prove every other in @sheets { nest(sheet.corrections, other.corrections) } by {
-      majorities_nest(@offices, sheet, other)
-    }
-
-    prove every index, earlier in @sheets {
-      if index < @latest_beginnings[at].sheet_count {
-        contains(sheet.corrections, earlier.corrections)
-      }
-    } by {
-      later_contains_earlier(@offices, @sheets, index, sheet, @latest_beginnings[at])
-    }
-
-    prove is_publishable(@catalog, @offices, sheet.corrections) by {
-      proposes_publishable(@catalog, @offices, before[at], sheet.corrections)
-    }
-
-    prove covers(sheet.corrections, @latest_beginnings[at])
-    @sheets.push(sheet)
-    @sheet_beginnings = proof_only(@sheet_beginnings + [@latest_beginnings[at]])
-    prove every index, issued in @sheets { covers(issued.corrections, @sheet_beginnings[index]) }
-  }
+  )
 
   @latest_beginnings = proof_only(
-    if @offices[at].has_just_begun(before[at], output.sheet is not none) {
+    if @offices[at].has_just_begun((old @offices)[at], output.sheet is not none) {
       @latest_beginnings.with_item_at(at, beginning_of(@offices[at], @sheets.size))
     } else {
       @latest_beginnings
     }
   )
 
-  prove every _, envelope in @in_flight {
-    is_vouched(@offices, @sheets, @latest_beginnings, envelope)
-  } by {
-    stays_vouched(
-      before,
-      @offices,
-      old @sheets,
-      @sheets,
-      old @latest_beginnings,
-      @latest_beginnings,
-      envelope,
-    )
-  }
+  proof {
+    turn = Turn {
+      before: old self,
+      at,
+      input,
+      output,
+      offices: @offices,
+      sheets: @sheets,
+      beginnings: @latest_beginnings,
+    }
 
-  prove every envelope in output.sends {
-    is_vouched(@offices, @sheets, @latest_beginnings, envelope)
-  } by {
-    sender_vouches(@offices, @sheets, @latest_beginnings, envelope, input)
+    offices_keep_rules(turn)
+    sheets_keep_rules(turn)
+    messages_keep_rules(turn)
   }
-
-  post(output.sends, edit @in_flight, edit @next_message)
 }
 
 fn post(sends: [Envelope], edit in_flight: Map<MessageId, Envelope>, edit next_message: MessageId) {
+  claim every id, envelope in in_flight {
+    ((old in_flight).get(id) is some(earlier) and identical(envelope, earlier))
+      or any sent in sends { identical(envelope, sent) }
+  }
+
   for envelope in sends {
     in_flight[next_message] = envelope
     next_message += 1

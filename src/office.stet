@@ -189,6 +189,18 @@ pub spec fn Office.may_send(self, envelope: Envelope, input: Input) -> Bool {
   }
 }
 
+// Whether this office may issue `sheet` when it's given `input`.
+pub spec fn Office.may_issue(self, sheet: Sheet, input: Input) -> Bool {
+  @attempt is some(attempt)
+    and sheet.corrections == attempt.proposal
+    and sheet.issuer == @id
+    and sheet.answers.size == @office_count
+    and 2 * sheet.answers.count(answer => answer is :accepted) > @office_count
+    and every voter, answer in sheet.answers {
+      if answer is :accepted { @has_vote(voter, input) }
+    }
+}
+
 pub fn Office.handle(edit self, input: Input, catalog: Catalog) -> Output {
   proved require is_complete(catalog, @held)
   proved require if input is :receive(_, message) { message.has_targets(catalog, @held) }
@@ -305,16 +317,7 @@ pub fn Office.handle(edit self, input: Input, catalog: Catalog) -> Output {
   }
 
   // A sheet is that proposal, and has the votes of more than half of all the offices.
-  claim if result.sheet is some(sheet) {
-    old @attempt is some(attempt)
-      and sheet.corrections == attempt.proposal
-      and sheet.issuer == @id
-      and sheet.answers.size == @office_count
-      and 2 * sheet.answers.count(answer => answer is :accepted) > @office_count
-      and every voter, answer in sheet.answers {
-        if answer is :accepted { (old self).has_vote(voter, input) }
-      }
-  }
+  claim if result.sheet is some(sheet) { (old self).may_issue(sheet, input) }
 
   if not @is_up and input is not :restart { return Output {} }
 
