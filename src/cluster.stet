@@ -308,6 +308,7 @@ fn Cluster.step(edit self, at: OfficeId, input: Input) {
     :submit(_) | :timeout | :crash | :restart => true
   }
 
+  // These give `apply` its claims, which are explained there.
   claim @catalog == old @catalog
   claim every c: Int {
     was = (old @offices)[at]
@@ -371,6 +372,7 @@ fn Cluster.step(edit self, at: OfficeId, input: Input) {
   }
 }
 
+// This takes fields and not the cluster, whose claims don't hold partway through `step`.
 fn post(sends: [Envelope], edit in_flight: Map<MessageId, Envelope>, edit next_message: MessageId) {
   claim every id, envelope in in_flight {
     ((old in_flight).get(id) is some(earlier) and identical(envelope, earlier))

@@ -1,4 +1,4 @@
-// What stays true of votes and messages, and why a cluster's rules follow from that.
+// What stays true of offices, votes and messages, and the lemmas about that which turn.stet uses.
 part of cluster
 
 spec fn has_true_votes(offices: [Office], proposer: Office) -> Bool {
@@ -143,47 +143,6 @@ proof fn still_carries_publishable(
   claim carries_publishable(catalog, offices, sent)
 }
 
-// What an office comes to hold is backed in the message that it came in, or was submitted there, or
-// is named by a notice that it holds.
-proof fn gains_publishable(
-  catalog: Catalog,
-  offices: [Office],
-  at: OfficeId,
-  was: Office,
-  input: Input,
-  has_issued: Bool,
-) {
-  require at < offices.size,
-    holds_publishable(catalog, offices, was),
-    offices[at].holds_seen_or_begun(was, input, has_issued, catalog)
-  require is_complete(catalog, offices[at].held), offices[at].follows(was)
-  require if offices[at].attempt is some(now) and offices[at].round != was.round {
-    contains(now.proposal, offices[at].held)
-  }
-
-  require if input is :receive(from, message) {
-    carries_publishable(catalog, offices, Envelope { from, to: at, message })
-  }
-
-  claim holds_publishable(catalog, offices, offices[at])
-
-  if offices[at].has_just_begun(was, has_issued) {
-    names_all_brought_in(catalog, offices[at].held, offices[at].owed)
-  }
-
-  prove is_publishable(catalog, offices, offices[at].held)
-
-  // Its proposal is either the same as before, or just what it holds.
-  if offices[at].attempt is some(now) {
-    if offices[at].round == was.round {
-      proposes_publishable(catalog, offices, was, now.proposal)
-    } else {
-      prove every c: Int { now.proposal.has(c) == offices[at].held.has(c) }
-      prove is_publishable(catalog, offices, now.proposal)
-    }
-  }
-}
-
 proof fn sends_publishable(
   catalog: Catalog,
   offices: [Office],
@@ -205,6 +164,12 @@ proof fn sends_publishable(
       if offices[at].held.has(c) { lacking.has(c) or offices[sent.to].held.has(c) }
     }
   }
+}
+
+proof fn still_has_majority(offices: [Office], earlier: [Office], sheet: Sheet) {
+  require offices.size == earlier.size, every id, member in offices { member.follows(earlier[id]) }
+  require has_majority(earlier, sheet)
+  claim has_majority(offices, sheet)
 }
 
 // Two majorities share an office, and the sets that one office accepts nest.

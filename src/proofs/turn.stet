@@ -18,11 +18,8 @@ spec type Turn {
   }
   claim has_handled(@before.catalog, @offices[@at], @before.offices[@at], @input, @output)
   claim if @input is :receive(from, message) {
-    is_sound(@before.catalog, @before.offices, @before.sheets, @before.latest_beginnings, Envelope {
-      from,
-      to: @at,
-      message,
-    })
+    received = Envelope { from, to: @at, message }
+    is_sound(@before.catalog, @before.offices, @before.sheets, @before.latest_beginnings, received)
   }
   claim @before.sheets.is_prefix_of(@sheets) and every sheet in @sheets[@before.sheets.size..] {
     @output.sheet is some(new) and identical(sheet, new)
@@ -59,27 +56,42 @@ proof fn offices_keep_rules(turn: Turn) {
     holds_publishable(turn.before.catalog, turn.offices, member)
   }
 
-  Turn { before, at, input, output, offices, .. } = turn
+  Turn { before, offices, .. } = turn
   prove every member in before.offices { holds_publishable(before.catalog, offices, member) } by {
     still_holds_publishable(before.catalog, offices, before.offices, member)
   }
 
+  gains_publishable(turn)
+}
+
+// What an office comes to hold is backed in the message that it came in, or was submitted there, or
+// is named by a notice that it holds.
+proof fn gains_publishable(turn: Turn) {
+  require holds_publishable(turn.before.catalog, turn.offices, turn.before.offices[turn.at])
+  claim holds_publishable(turn.before.catalog, turn.offices, turn.offices[turn.at])
+
+  Turn { before, at, input, output, offices, .. } = turn
+  (member, was) = (offices[at], before.offices[at])
   if input is :receive(from, message) {
-    still_carries_publishable(before.catalog, offices, before.offices, Envelope {
-      from,
-      to: at,
-      message,
-    })
+    received = Envelope { from, to: at, message }
+    still_carries_publishable(before.catalog, offices, before.offices, received)
   }
 
-  gains_publishable(
-    before.catalog,
-    offices,
-    at,
-    before.offices[at],
-    input,
-    output.sheet is not none,
-  )
+  if member.has_just_begun(was, output.sheet is not none) {
+    names_all_brought_in(before.catalog, member.held, member.owed)
+  }
+
+  prove is_publishable(before.catalog, offices, member.held)
+
+  // Its proposal is either the same as before, or just what it holds.
+  if member.attempt is some(now) {
+    if member.round == was.round {
+      proposes_publishable(before.catalog, offices, was, now.proposal)
+    } else {
+      prove every c: Int { now.proposal.has(c) == member.held.has(c) }
+      prove is_publishable(before.catalog, offices, now.proposal)
+    }
+  }
 }
 
 proof fn sheets_keep_rules(turn: Turn) {
@@ -99,7 +111,10 @@ proof fn sheets_keep_rules(turn: Turn) {
   }
 
   Turn { before, at, output, offices, .. } = turn
-  prove every sheet in before.sheets { has_majority(offices, sheet) }
+  prove every sheet in before.sheets { has_majority(offices, sheet) } by {
+    still_has_majority(offices, before.offices, sheet)
+  }
+
   prove every sheet in before.sheets { is_backed(before.catalog, offices, sheet.corrections) } by {
     stays_backed(before.catalog, offices, before.offices, sheet.corrections)
   }
@@ -137,7 +152,6 @@ proof fn voters_vouch(turn: Turn, sheet: Sheet) {
 
 proof fn messages_keep_rules(turn: Turn) {
   claim every _, envelope in turn.before.in_flight { turn.leaves_sound(envelope) }
-
   claim every envelope in turn.output.sends { turn.leaves_sound(envelope) }
 
   Turn { before, at, input, output, offices, sheets, beginnings } = turn
@@ -154,11 +168,8 @@ proof fn messages_keep_rules(turn: Turn) {
   offices_keep_rules(turn)
   sheets_keep_rules(turn)
   if input is :receive(from, message) {
-    still_carries_publishable(before.catalog, offices, before.offices, Envelope {
-      from,
-      to: at,
-      message,
-    })
+    received = Envelope { from, to: at, message }
+    still_carries_publishable(before.catalog, offices, before.offices, received)
   }
 
   prove every envelope in output.sends { turn.leaves_sound(envelope) } by {
