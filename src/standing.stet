@@ -116,6 +116,7 @@ fn rivals_among(catalog: Catalog, in_force: [Correction]) -> List<Rivals> {
 
   var rivals = List<Rivals>()
   for original, replacements in groups {
+    // Together these say that `rivals` has just the groups of two or more so far.
     invariant every group in rivals {
       group.original < original
         and group.replacements == groups[group.original]
