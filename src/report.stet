@@ -19,7 +19,8 @@ pub fn full_lines(scenario: Scenario, outcome: Outcome) -> List<Text> {
   if not rivals.is_empty() { lines.append(rival_lines(rivals) + [""]) }
 
   if newest.count() < scenario.corrections.size {
-    lines.append(no_sheet_lines(scenario, outcome.cluster, newest) + [""])
+    lines.append(no_sheet_lines(scenario, outcome.cluster, newest))
+    lines.push("")
   }
 
   lines.push(totals_line(scenario, sheets, editions, newest))
