@@ -1,19 +1,19 @@
 # Errata lists that always nest
 
-A sewing pattern publisher issues correction sheets from several offices, with no leader, and any two sheets have to be plainly older and newer. The offices use lattice agreement: one proposes its set of corrections, and each peer accepts it or answers with the ones that it lacks. The office enlarges the set and tries again until a majority accepts.
+A sewing pattern publisher issues *sheets*, which are lists of corrections to its patterns. It has several offices, none of them is in charge, and each can issue a sheet. Support staff need any two sheets to be plainly older and newer, so one of the two always has to contain every correction on the other.
 
-`errata` runs the offices on a simulated network that delays, loses and repeats messages, and prints the chain of sheets with their differences. Sheets that have the same corrections are one *edition*. The *older* of two sheets is the one with fewer corrections, whichever came out first. When two offices are at work at once, an older sheet can come out later than a newer one.
+The offices manage that by a method called lattice agreement. When a correction is submitted to an office, it proposes its whole set of corrections to the others. Each of them accepts the set, or answers with the corrections that the set lacks. The office enlarges the set and tries again until more than half of all the offices accept it, and then issues it as a sheet.
 
-A correction is promised a sheet only once submissions stop. Until then a steadily busy office can hold up another, even with nothing down or lost, since each of the other's tries lacks the busy one's latest correction. That can leave a slip in force while its withdrawal waits.
+`errata` is a command that lets you watch this work. It runs the offices on a simulated network that delays, loses and repeats messages, while offices crash and restart, and it prints the sheets that come out.
 
-## Running it
+## A first run
+
+Build the command, and play one of the example scripts:
 
     stet build -o tmp/errata
-    tmp/errata random
-    tmp/errata random --offices 7 --corrections 30 --crashes 5 --loss 40 --seed 2
-    tmp/errata play examples/spring.txt --timeline messages
+    tmp/errata play examples/spring.txt
 
-`random` makes up submissions and crashes, and `play` reads them from a script (`-` is standard input). The seed decides what `random` makes up and what the network does, so the same seed gives the same run. `random --help` lists the options, and `--offices` can be at most 100,000. A script names the offices, and then has a step on each line, with its time in milliseconds:
+A script names the offices, and then has a step on each line, with its time in milliseconds. Apart from a comment, examples/spring.txt says:
 
     offices Leeds Lyon Osaka
     0 Leeds submits Coat 114: cut two of the collar, not one
@@ -23,7 +23,18 @@ A correction is promised a sheet only once submissions stop. Until then a steadi
     200 Lyon submits Coat 114: the pocket sits 2 cm lower
     400 Osaka restarts
 
-That's examples/spring.txt. It prints a timeline, and then:
+The command prints this report:
+
+         0 ms  Leeds submits #1 Coat 114: cut two of the collar, not one
+         0 ms  Lyon submits #2 Skirt 207: the hem allowance is 3 cm
+        11 ms  Lyon issues a sheet with #2
+        58 ms  Leeds issues a sheet with #1-2
+       150 ms  Osaka submits #3 Cape 31: the hood's notch is missing
+       151 ms  Osaka crashes
+       200 ms  Lyon submits #4 Coat 114: the pocket sits 2 cm lower
+       208 ms  Lyon issues a sheet with #1-4
+       400 ms  Osaka restarts
+       441 ms  Osaka issues a sheet with #1-4
 
     Edition 1: 1 correction
       issued by Lyon at 11 ms on try 1, accepted by Lyon, Osaka
@@ -41,15 +52,18 @@ That's examples/spring.txt. It prints a timeline, and then:
 
     4 sheets in 3 editions, with 4 of 4 corrections.
 
-In a script, a comment starts with `#` and takes a whole line. Every word after `offices` names an office, and a script is refused if one of them starts with `#`.
+The report begins with a *timeline* of what happened. `--timeline messages` adds each message between offices to it, and `--timeline off` leaves it out.
 
-Only a newline ends a line. A script is refused if any line, even a comment, has a carriage return, U+000B, U+000C, U+0085, U+2028 or U+2029 inside it. At either end of a line they're dropped.
+Then comes the *chain* of sheets, from oldest to newest. Sheets that have the same corrections are one *edition*, and its `+` lines show what it adds to the edition before. The *older* of two sheets is the one with fewer corrections, whichever came out first. When two offices are at work at once, an older sheet can come out later than a newer one.
 
-Wordings with the same words in the same order are the same, whatever spaces part them, in replacements too. The one that's written first is printed. Nothing else counts as alike. Wordings that differ in case, in how an accent is encoded or by an invisible character such as a zero-width space are two corrections, so withdrawing one leaves the other in force.
+## Runs without a script
 
-`errata` exits with 1 for a mistake in a script or an edition that the run doesn't have, and with 2 for a bad option or a file that it can't read.
+`random` makes up the submissions and crashes:
 
-Every sheet is kept whole, so memory grows with sheets times corrections: 100,000 corrections on as many sheets take about 2 seconds and 700 MB, even if each replaces the last. A large run's timeline can reach hundreds of megabytes, and `--timeline off` leaves it out. It lists every gap in every sheet, so if a fifth of those 100,000 are turned away, it's about 10 GB. Time also grows with the square of the number of offices: `random --offices 100000` takes about 15 seconds for its 10 corrections.
+    tmp/errata random
+    tmp/errata random --offices 7 --corrections 30 --crashes 5 --loss 40 --seed 2
+
+The seed decides what `random` makes up, and what the network does in any run, so the same seed gives the same run. `tmp/errata random --help` and `tmp/errata play --help` list the options.
 
 ## When a correction is wrong
 
@@ -61,7 +75,7 @@ A script can withdraw or replace a correction by its number, as examples/hem.txt
     200 Leeds withdraws #1
     300 Lyon replaces #2 with the hem allowance is 4 cm
 
-Each of the last two steps submits a *notice*, which is a correction like any other. It has to name one that a line above gives at the same time or earlier, and that isn't a withdrawal. A notice *leads to* what it names, and to what that names in turn, and brings all of that onto its sheet. Nothing leaves a sheet, so sheets still nest, but what a notice names is *struck out* for good. The chain ends:
+Each of the last two steps submits a *notice*, which is a correction like any other. It has to name one that a line above gives at the same time or earlier, and that isn't a withdrawal. A notice *leads to* what it names, and to what that names in turn, and brings all of that onto its sheet. Nothing leaves a sheet, so sheets still nest, but what a notice names is *struck out* for good. The report of `tmp/errata play examples/hem.txt` ends:
 
     Edition 3: 3 corrections
       issued by Leeds at 210 ms on try 1, accepted by Leeds, Lyon
@@ -75,7 +89,7 @@ Each of the last two steps submits a *notice*, which is a correction like any ot
 
     4 sheets in 4 editions, with 4 of 4 corrections.
 
-A sheet's other corrections, except withdrawals, are *in force*. `--edition N` or `--edition newest` prints one edition whole, and nothing else. `tmp/errata play examples/hem.txt --edition newest` prints:
+A sheet's other corrections, except withdrawals, are *in force*, which means that a reader should follow them. `--edition N` or `--edition newest` prints one edition whole, and nothing else. `tmp/errata play examples/hem.txt --edition newest` prints:
 
     Edition 4: 4 corrections, 1 in force
       #4 (replaces #2) the hem allowance is 4 cm
@@ -117,11 +131,47 @@ It's too late once the office has proposed the correction, or has seen it in a p
 
 A correction waits at an office only while it, or a notice that leads to it, has an uncancelled submission there. So cancelling a notice also takes back what only that notice brought in. What the office already holds, it keeps.
 
-`cancels` can name any correction that a line above gives at the same time or earlier, even a withdrawal. A cancelled correction keeps its number, and can still reach a sheet if it's submitted again or elsewhere. It can also go out with a notice, struck out. If it's on no sheet and some office still has it, even through a notice, it's listed as waiting. `random` makes no cancels.
+`cancels` can name any correction that a line above gives at the same time or earlier, even a withdrawal. A cancelled correction keeps its number, and can still reach a sheet if it's submitted again or elsewhere. It can also go out with a notice, struck out. `random` makes no cancels.
+
+## Corrections that are on no sheet
+
+A run ends when nothing more can happen. The report then lists each correction that never came out under "On no sheet", with the first of these reasons that fits:
+
+1. It's *waiting* if some office still has it, even through a notice.
+2. It's *cancelled* if a submission of it was cancelled.
+3. Otherwise it was *turned away*, as every submission is while its office is down.
+
+## More about scripts
+
+`play -` reads the script from standard input.
+
+A comment starts with `#` and takes a whole line. Every word after `offices` names an office, and a script is refused if one of them starts with `#`.
+
+Only a newline ends a line. A script is refused if any line, even a comment, has a carriage return, U+000B, U+000C, U+0085, U+2028 or U+2029 inside it. At either end of a line they're dropped.
+
+Wordings with the same words in the same order are the same, whatever spaces part them, in replacements too. The one that's written first is printed. Nothing else counts as alike. Wordings that differ in case, in how an accent is encoded or by an invisible character such as a zero-width space are two corrections, so withdrawing one leaves the other in force.
+
+A tab is printed as a space. Any other control character is printed as U+FFFD, and so is a mark that sets the direction of text, such as a pasted Arabic or Hebrew wording may have.
+
+## Exit codes
+
+`errata` exits with 0 after a run, even if some corrections are on no sheet. It exits with 1 for a mistake in a script or an edition that the run doesn't have, and with 2 for a bad option or a file that it can't read.
+
+## Limits
+
+**A correction is promised a sheet only once submissions stop.** Until then a steadily busy office can hold up another, even with nothing down or lost, since each of the other's tries lacks the busy one's latest correction. That can leave a wrong correction in force while its withdrawal waits.
+
+**`--edition` shows only what was issued.** A withdrawal that's on no sheet shows only in the full report, so even the newest edition can have a correction in force that someone has tried to withdraw.
+
+**Memory grows with sheets times corrections,** since every sheet is kept whole. With a few offices and a script in order of time, 100,000 corrections on as many sheets take about 2 seconds and 700 MB, even if each replaces the last. If the script's lines are shuffled, they take about 1,300 MB.
+
+**Time grows with the square of the number of offices.** `random --corrections 100000 --span 100000 --timeline off` takes about 0.2 seconds with 5 offices, 4 seconds with 20 and 35 seconds with 50. `--offices` can be at most 100,000, and `random --offices 100000` takes about 15 seconds for its 10 corrections.
+
+**A large run's timeline can reach hundreds of megabytes,** so you may want `--timeline off`. The timeline lists every gap in every sheet, so it's about 10 GB if 100,000 corrections come one at a time and a fifth of them are turned away.
 
 ## What's proved
 
-All of this holds for any number of offices, however submissions, cancels, crashes and restarts are timed, and however messages are delayed, lost or repeated. Notices count as corrections throughout.
+`stet prove` checks the proofs of what follows. All of it holds for any number of offices, however submissions, cancels, crashes and restarts are timed, and however messages are delayed, lost or repeated. Notices count as corrections throughout.
 
 An office *takes* what's submitted to it while it's up. It *holds* a correction once it has proposed it, or has seen it in a proposal or an answer. One that it doesn't yet hold *only waits* there, if it or a notice that leads to it has an uncancelled submission there.
 
@@ -180,6 +230,8 @@ Those are also about the lists and not the printed words, and don't cover which 
 That doesn't say that a good script is accepted, that its offices are just the words on their line, or which mistake is reported.
 
 ## What's only tested
+
+`stet test --scripts` runs the tests. They cover the following, which no proof does:
 
 - That a run ends, and doesn't panic. Sheets coming out at all rests on that, and nothing is promised of how soon they do while submissions keep coming.
 - The clock and the network: that messages are passed on at all, the times that are shown, how long messages take, how many are lost or repeated, and when a silent peer is asked again.
