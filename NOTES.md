@@ -36,7 +36,7 @@ These are the rules that neither SPEC.md nor README.md gives.
 
 ### Scripts
 - Steps may be in any order, and those for one time run as written, ahead of that time's messages. A time is from 0 to 2^56 ms. An office's crashes and restarts have to alternate.
-- The same verb, number and words are the same correction. Corrections are numbered in the order they're first written, whatever their times. What follows `submits` is never a notice.
+- The same verb, number and words are the same correction. Corrections are numbered in the order they're first written, and the wording furthest up is printed, whatever the steps' times. What follows `submits` is never a notice.
 - In a notice or a cancel, `#N` is `#` and any run of digits, so `#01` is `#1`, and `#0` is a correction that no earlier step has. The step's form is checked before its number, and each line that repeats a notice is checked afresh.
 - An office's name is one word, and case matters. Any Unicode space but a line break parts words, and is dropped from the ends of a wording. Blank lines are skipped.
 - Only a `#` at the start of a line marks a comment. One that's later in a name, or anywhere in a wording, is ordinary text.

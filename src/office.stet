@@ -227,8 +227,8 @@ pub fn Office.handle(edit self, input: Input, catalog: Catalog) -> Output {
       and @owed.has(c) == (((old @owed).has(c) or is_taken) and not is_issued and not is_cancelled)
   }
 
-  // The claim above would let a sheet come out as the submission arrives, and so pay it at once.
-  // That never happens: the office owes the correction until a later input.
+  // A submission is always owed as it's taken. The claim above doesn't say so, since it would allow
+  // a sheet with that correction to come out on the same input.
   claim if input is :submit(c) and old @is_up { @owed.has(c) }
 
   // A cancel sends and issues nothing, and changes only what's submitted and owed.

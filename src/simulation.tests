@@ -331,7 +331,7 @@ test "a run is the same without the steps that can't cancel" (trial: Trial) {
   expect ended.owed_or_led_to() == other.owed_or_led_to()
 }
 
-test "a correction is on a sheet or waiting just if an uncancelled submission is it or leads to it" (
+test "what's on a sheet or waiting is just the uncancelled submissions, and what they lead to" (
   trial: Trial,
 ) {
   scenario = trial.each_scenario()
